@@ -1,0 +1,68 @@
+// Everything that the forwarder can adjust.
+import ./calendar { Calendar, Closures, Day, PlanDay, day_of }
+import ./tariff { Rate, Tariff }
+
+pub const max_delay = 28
+pub const max_boxes = 40
+pub const max_trucks = 8
+pub const max_unloading = 12
+
+pub type Delay = Int where 0 <= it <= max_delay
+pub type Boxes = Int where 1 <= it <= max_boxes
+pub type Trucks = Int where 1 <= it <= max_trucks
+pub type Unloading = Int where 1 <= it <= max_unloading
+pub type YardPlaces = Int where 0 <= it <= max_boxes
+
+pub data Plan {
+  due: PlanDay,
+  delay: Delay,
+  boxes: Boxes,
+  trucks: Trucks,
+  trip_rate: Rate,
+  unloading: Unloading,  // Boxes a day.
+  yard_places: YardPlaces,
+  yard_rate: Rate,  // For one full box and one night.
+  demurrage: Tariff,
+  detention: Tariff,
+  calendar: Calendar,
+}
+
+pub fn Plan.arrival(self) -> Day { @due + @delay }
+
+// A ship that finds the terminal closed waits for it to open.
+pub fn Plan.discharge_day(self) -> Day { @calendar.first_day_for(:discharging, @arrival()) }
+
+const good_friday: PlanDay = day_of(2027, 3, 26)
+const easter_monday: PlanDay = day_of(2027, 3, 29)
+
+// The ship is due on a Monday and comes on the Friday. A longer delay runs into Easter.
+pub const sample = Plan {
+  due: day_of(2027, 3, 8),
+  delay: 4,
+  boxes: 14,
+  trucks: 2,
+  trip_rate: 110_00,
+  unloading: 2,
+  yard_places: 8,
+  yard_rate: 22_50,
+  demurrage: Tariff {
+    free_days: 5,
+    first_days: 3,
+    first_rate: 120_00,
+    second_days: 4,
+    second_rate: 192_50,
+    last_rate: 275_00,
+  },
+  detention: Tariff {
+    free_days: 4,
+    first_days: 3,
+    first_rate: 75_00,
+    second_days: 4,
+    second_rate: 125_00,
+    last_rate: 180_00,
+  },
+  calendar: Calendar {
+    terminal: Closures { weekdays: [:sunday], dates: [good_friday] },
+    warehouse: Closures { weekdays: [:saturday, :sunday], dates: [good_friday, easter_monday] },
+  },
+}

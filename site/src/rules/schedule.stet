@@ -1,0 +1,110 @@
+// When each box is collected, unloaded and returned.
+import ./calendar { Day, days }
+import ./plan { Plan }
+
+pub data Journey { discharged: Day, collected: Day, unloaded: Day, returned: Day }
+
+// Whether the box stands full in the yard on the night after `day`.
+pub fn Journey.is_in_yard(self, day: Day) -> Bool { @collected <= day < @unloaded }
+
+pub type Schedule {
+  pub readonly plan: Plan,
+  pub readonly journeys: List<Journey>,
+  pub readonly first_day: Day,
+  pub readonly last_day: Day,
+}
+  claim @plan.due + @plan.delay <= @first_day <= @last_day
+  claim every box in @journeys { box.discharged == @first_day and box.returned <= @last_day }
+  // No box goes back before it's unloaded.
+  claim every box in @journeys {
+    box.discharged <= box.collected <= box.unloaded < box.returned
+  }
+  // Nothing moves on a closed day.
+  claim @plan.calendar.terminal.is_open(@first_day)
+  claim every box in @journeys {
+    @plan.calendar.terminal.is_open(box.collected)
+      and @plan.calendar.warehouse.is_open(box.collected)
+      and @plan.calendar.warehouse.is_open(box.unloaded)
+      and @plan.calendar.warehouse.is_open(box.returned)
+      and @plan.calendar.terminal.is_open(box.returned)
+  }
+  // No day's capacity is exceeded.
+  claim every day: Day { @journeys.count(box => box.collected == day) <= @plan.trucks }
+  claim every day: Day {
+    @journeys.count(box => box.unloaded == day) <= @plan.unloading
+  }
+  claim every day: Day { @journeys.count(box => box.returned == day) <= @plan.trucks }
+  claim every day: Day {
+    @journeys.count(box => box.is_in_yard(day)) <= @plan.yard_places
+  }
+
+// Books the boxes in turn, each on the earliest days that those before it have left free.
+pub fn Schedule.new(plan: Plan) -> Schedule {
+  claim identical(result.plan, plan) and result.journeys.size == plan.boxes
+
+  first_day = plan.discharge_day()
+  var schedule = Schedule { plan, journeys: [], first_day, last_day: first_day }
+  for _ in 0..plan.boxes { schedule.book_next() }
+  schedule
+}
+
+fn Schedule.book_next(edit self) {
+  (collected, unloaded) = @find_delivery()
+  returned = @first_day_to(:send_back, unloaded + 1)
+  @journeys.push(Journey { discharged: @first_day, collected, unloaded, returned })
+  @last_day = max(@last_day, returned)
+}
+
+// The days on which to collect a box and to unload it. It stays at the terminal until there's a
+// truck for it, and a place in the yard for any nights that it would then have to wait.
+fn Schedule.find_delivery(self) -> (Day, Day) {
+  // No box overtakes another, so the search can start from the days of the one before.
+  var collected = @journeys.last()?.collected else @first_day
+  var unloaded = @journeys.last()?.unloaded else @first_day
+  loop {
+    collected = @first_day_to(:collect, collected)
+    unloaded = @first_day_to(:unload, max(collected, unloaded))
+    if @has_yard_place(collected, unloaded) { return (collected, unloaded) }
+    collected += 1
+  }
+}
+
+type Move = collect | unload | send_back
+
+fn Schedule.first_day_to(self, move: Move, from: Day) -> Day {
+  var day = from
+  while not @has_room_to(move, day) { day += 1 }
+  day
+}
+
+fn Schedule.has_room_to(self, move: Move, day: Day) -> Bool {
+  match move {
+    :collect => @plan.calendar.allows(:hauling, day) and @collections(day) < @plan.trucks
+    :unload => @plan.calendar.allows(:unloading, day) and @unloadings(day) < @plan.unloading
+    :send_back => @plan.calendar.allows(:hauling, day) and @returns(day) < @plan.trucks
+  }
+}
+
+fn Schedule.has_yard_place(self, collected: Day, unloaded: Day) -> Bool {
+  for day in collected..unloaded {
+    if @boxes_in_yard(day) >= @plan.yard_places { return false }
+  }
+
+  true
+}
+
+pub fn Schedule.days(self) -> List<Day> { days(@first_day, @last_day) }
+
+pub fn Schedule.collections(self, day: Day) -> Int { @journeys.count(box => box.collected == day) }
+pub fn Schedule.unloadings(self, day: Day) -> Int { @journeys.count(box => box.unloaded == day) }
+pub fn Schedule.returns(self, day: Day) -> Int { @journeys.count(box => box.returned == day) }
+pub fn Schedule.boxes_in_yard(self, day: Day) -> Int { @journeys.count(box => box.is_in_yard(day)) }
+
+// One round trip can take an empty box back and bring a full one out.
+pub fn Schedule.trips(self, day: Day) -> Int {
+  claim result <= @plan.trucks
+
+  prove @journeys.count(box => box.collected == day) <= @plan.trucks
+  prove @journeys.count(box => box.returned == day) <= @plan.trucks
+  max(@collections(day), @returns(day))
+}
