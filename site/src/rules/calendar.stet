@@ -2,7 +2,8 @@
 import time
 
 // A day is counted from 1 January 1970, so that days can be added and compared as numbers.
-pub type Day = Int
+// The last is 31 December 9999, where dates end.
+pub type Day = Int where 0 <= it <= 2_932_896
 
 // The days that a plan may name, which are those of the years 2000 to 2099.
 pub type PlanDay = Int where 10_957 <= it <= 47_481
@@ -71,5 +72,5 @@ pub fn Calendar.first_day_for(self, work: Work, from: Day) -> Day {
 pub fn days(first: Day, last: Day) -> List<Day> {
   claim result == range_list(first, last + 1)
 
-  List.filled_by(max(last - first + 1, 0), i => first + i)
+  List.filled_by(max(last - first + 1, 0), i => Day(first + i))
 }

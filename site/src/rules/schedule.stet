@@ -2,7 +2,14 @@
 import ./calendar { Day, days }
 import ./plan { Plan }
 
-pub data Journey { discharged: Day, collected: Day, unloaded: Day, returned: Day }
+pub type Journey {
+  pub readonly discharged: Day,
+  pub readonly collected: Day,
+  pub readonly unloaded: Day,
+  pub readonly returned: Day,
+}
+  // No box goes back before it's unloaded.
+  claim @discharged <= @collected <= @unloaded < @returned
 
 // Whether the box stands full in the yard on the night after `day`.
 pub fn Journey.is_in_yard(self, day: Day) -> Bool { @collected <= day < @unloaded }
@@ -13,12 +20,9 @@ pub type Schedule {
   pub readonly first_day: Day,
   pub readonly last_day: Day,
 }
+  claim @journeys.size <= @plan.boxes
   claim @plan.due + @plan.delay <= @first_day <= @last_day
   claim every box in @journeys { box.discharged == @first_day and box.returned <= @last_day }
-  // No box goes back before it's unloaded.
-  claim every box in @journeys {
-    box.discharged <= box.collected <= box.unloaded < box.returned
-  }
   // Nothing moves on a closed day.
   claim @plan.calendar.terminal.is_open(@first_day)
   claim every box in @journeys {
@@ -49,6 +53,8 @@ pub fn Schedule.new(plan: Plan) -> Schedule {
 }
 
 fn Schedule.book_next(edit self) {
+  require @journeys.size < @plan.boxes
+
   (collected, unloaded) = @find_delivery()
   returned = @first_day_to(:send_back, unloaded + 1)
   @journeys.push(Journey { discharged: @first_day, collected, unloaded, returned })

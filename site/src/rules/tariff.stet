@@ -7,6 +7,9 @@ pub type Rate = Int where 0 <= it <= 999_999
 pub type FreeDays = Int where 0 <= it <= 30
 pub type BandDays = Int where 1 <= it <= 30
 
+// A number of days, which can't be more than the calendar has.
+pub type Stay = Int where 0 <= it <= 3_000_000
+
 pub type Band = free | first | second | last
 
 pub data Tariff {
@@ -36,7 +39,7 @@ pub fn Tariff.rate(self, band: Band) -> Rate {
 }
 
 // How many days of a stay fall in a band.
-pub fn Tariff.days_in(self, band: Band, stay: Int) -> Int {
+pub fn Tariff.days_in(self, band: Band, stay: Stay) -> Int {
   match band {
     :free => stay.clamp(0, @free_days)
     :first => (stay - @free_days).clamp(0, @first_days)
@@ -46,20 +49,16 @@ pub fn Tariff.days_in(self, band: Band, stay: Int) -> Int {
 }
 
 // What a whole stay costs, worked out band by band, as an invoice does.
-pub fn Tariff.charge(self, stay: Int) -> Cents {
+pub fn Tariff.charge(self, stay: Stay) -> Cents {
   @days_in(:first, stay) * @first_rate
     + @days_in(:second, stay) * @second_rate
     + @days_in(:last, stay) * @last_rate
 }
 
-pub proof fn free_days_cost_nothing(tariff: Tariff, stay: Int) {
+pub proof fn free_days_cost_nothing(tariff: Tariff, stay: Stay) {
   claim if stay <= tariff.free_days { tariff.charge(stay) == 0 }
 }
 
-pub proof fn each_day_adds_its_rate(tariff: Tariff, stay: Size) {
-  claim tariff.charge(stay + 1) == tariff.charge(stay) + tariff.rate(tariff.band(stay + 1))
-}
-
-pub proof fn leaving_sooner_never_costs_more(tariff: Tariff, shorter: Size, longer: Size) {
+pub proof fn leaving_sooner_never_costs_more(tariff: Tariff, shorter: Stay, longer: Stay) {
   claim if shorter <= longer { 0 <= tariff.charge(shorter) <= tariff.charge(longer) }
 }

@@ -1,0 +1,23 @@
+import ./plan { sample }
+import ./trials { Trial }
+
+test "two trucks leave the boxes to overstay at the terminal" {
+  // The pairs leave on days 1, 4, 5, 6, 7, 8 and 11, and the trucks go out on eight days.
+  demurrage = 2 * (120_00 + 240_00 + 360_00 + (360_00 + 3 * 192_50))
+  expect Bill(sample).owed == Amounts { demurrage, haulage: 16 * 110_00 }
+}
+
+test "collecting early moves the bill from the terminal to the yard" {
+  // All eight leave on Friday. They're out for 4, 5, 6 and 7 days, and wait 0, 3, 4 and 5 nights.
+  bill = Bill(Plan { ..sample, boxes: 8, trucks: 8 })
+  expect bill.owed
+    == Amounts { detention: 2 * 6 * 75_00, storage: 2 * 12 * 22_50, haulage: 16 * 110_00 }
+  expect bill.running.map(owed => owed.total())
+    == [1015_00, 1150_00, 1285_00, 1595_00, 2310_00, 2830_00, 3200_00]
+}
+
+// A proof says nothing about a call that panics or never ends, so this tries the calls themselves.
+test "any plan gets a bill" (trial: Trial) {
+  bill = Bill(trial.plan())
+  expect bill.running.last() == bill.owed
+}
