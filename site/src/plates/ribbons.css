@@ -1,0 +1,4 @@
+.margins { padding: 0 80px 0 24px; }
+.truck { fill: var(--faded-ink); }
+.total text { font-style: italic; }
+.total .sum { font-style: normal; font-weight: 700; }

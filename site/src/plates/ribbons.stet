@@ -1,0 +1,137 @@
+// Plate I has a ribbon for each container, from discharge to empty return.
+import ../rules/bill { Bill }
+import ../rules/charges { Charge, box_total }
+import ../rules/plan { Plan }
+import ../rules/schedule { Journey }
+import ../words { money }
+import ./day_axis { ClosedDays, DayLabels }
+import ./plate { Key, KeyEntry, Plate }
+import ./scale { Columns, Timeline }
+import ./stretches { stretches }
+
+const header_height = 45
+const diamond = "M0 -5.5 L5 0 L0 5.5 L-5 0 Z"
+
+pub view Ribbons(bill: Bill, timeline: Timeline) {
+  schedule = bill.schedule
+  row_height = if schedule.journeys.size > 20 { 16 } else { 18 }
+  bottom = header_height + row_height * schedule.journeys.size + 6
+
+  <Plate id="ribbons" number="Plate I" title="The Passage of Each Container">
+    <div class="margins">
+      <svg
+        class="drawing"
+        height={bottom + 46}
+        role="img"
+        aria-label="A ribbon for each container, from discharge to empty return"
+      >
+        <DayLabels timeline={timeline} top={0} room={32}/>
+        <ClosedDays
+          timeline={timeline}
+          calendar={schedule.plan.calendar}
+          top={header_height}
+          bottom={bottom}
+        />
+        for column in 0..=timeline.columns.count {
+          if not timeline.columns.is_labeled(column, 64) { continue }
+          x = timeline.columns.left(column)
+          <line class="hairline" x1={x} x2={x} y1={header_height} y2={bottom}/>
+        }
+        <line class="rule" x2="100%" y1={header_height} y2={header_height}/>
+        for row, box in schedule.journeys key row {
+          <g
+            class="ribbon"
+            data-box={row + 1}
+            transform="translate(0 {header_height + 12 + row * row_height})"
+          >
+            <text class="faded" x="-7" y="4" text-anchor="end">"{row + 1}"</text>
+            <Ribbon plan={schedule.plan} box={box} columns={timeline.columns}/>
+            <Sum cents={box_total(schedule.plan, box)}/>
+          </g>
+        }
+        <line class="rule" x2="100%" y1={bottom} y2={bottom}/>
+        <g class="trips" transform="translate(0 {bottom + 12})">
+          <Trips bill={bill} columns={timeline.columns}/>
+        </g>
+        <g class="total" transform="translate(0 {bottom + 33})">
+          <text x="100%" y="4" text-anchor="end">"Boxes and truck trips"</text>
+          <Sum cents={bill.total()}/>
+        </g>
+      </svg>
+    </div>
+    <RibbonKey/>
+  </Plate>
+}
+
+view Ribbon(plan: Plan, box: Journey, columns: Columns) {
+  for i, stretch in stretches(plan, box) key i {
+    <rect
+      class="inked {stretch.charge.name} {stretch.band.name}"
+      x={columns.span(stretch.from)}
+      width={columns.span(stretch.to - stretch.from)}
+      y="-5.5"
+      height="11"
+    />
+  }
+  if box.unloaded > box.collected {
+    <rect
+      class="inked storage"
+      x={columns.middle(box.collected - box.discharged)}
+      width={columns.span(F64(box.unloaded - box.collected))}
+      y="-1.5"
+      height="3"
+    />
+  }
+  <svg class="unloaded" x={columns.middle(box.unloaded - box.discharged)}>
+    <path class="unloading-mark" d={diamond}/>
+  </svg>
+}
+
+view Trips(bill: Bill, columns: Columns) {
+  <g class="truck" transform="translate(-22 -5)">
+    <path d="M0 0h11v7H0zM12 2h3l2.5 2.5V7H12z"/>
+    <circle cx="3.5" cy="8.5" r="1.7"/>
+    <circle cx="14" cy="8.5" r="1.7"/>
+  </g>
+  for column, day in bill.schedule.days() key column {
+    trips = bill.schedule.trips(day)
+    // Beyond six weeks, the figures would run together.
+    if trips > 0 and columns.count <= 42 {
+      <text class="trip-count" x={columns.middle(column)} y="4" text-anchor="middle">
+        "{trips}"
+      </text>
+    }
+  }
+  <Sum cents={bill.owed.haulage}/>
+}
+
+view Sum(cents: Int) {
+  <text class="sum" class.faded={cents == 0} x="100%" dx="78" y="4" text-anchor="end">
+    {money(cents)}
+  </text>
+}
+
+view RibbonKey() {
+  <Key>
+    <TariffKey charge={:demurrage} free_label="Free at the terminal"/>
+    <TariffKey charge={:detention} free_label="Free outside"/>
+    <KeyEntry label="In the yard">
+      <rect class="inked storage" y="4.5" width="30" height="3"/>
+    </KeyEntry>
+    <KeyEntry label="Unloaded">
+      <path class="unloading-mark" transform="translate(23 6)" d={diamond}/>
+    </KeyEntry>
+    <KeyEntry label="Closed to trucks"><rect class="closed-day" width="30" height="12"/></KeyEntry>
+  </Key>
+}
+
+view TariffKey(charge: Charge, free_label: Str) {
+  <KeyEntry label={free_label}>
+    <rect class="inked {charge.name} free" width="30" height="11"/>
+  </KeyEntry>
+  <KeyEntry label={charge.title}>
+    <rect class="inked {charge.name} first" width="10" height="11"/>
+    <rect class="inked {charge.name} second" x="10" width="10" height="11"/>
+    <rect class="inked {charge.name} last" x="20" width="10" height="11"/>
+  </KeyEntry>
+}

@@ -1,0 +1,30 @@
+import test_tabs { css, open_tab }
+import ../reading { extent_of, text_of }
+
+with test_tabs
+
+test "each ribbon has its box's charges, and with the trips they make the total" {
+  tab = open_tab("/")
+  pairs: List<Text> = ["$0.00", "$0.00", "$0.00", "$120.00", "$240.00", "$360.00", "$937.50"]
+  expect tab.texts(css(".ribbon .sum")) == List.filled_by(14, box => pairs[box / 2])
+  expect tab.texts(css(".trip-count")).join("") == "22222222"
+  expect text_of(tab, "#ribbons .trips .sum") == "$1,760.00"
+  expect text_of(tab, "#ribbons .total .sum") == "$5,075.00"
+}
+
+test "the calendar runs from discharge to the last return, and shades the closed days" {
+  tab = open_tab("/")
+  expect tab.texts(css("#ribbons .date")).join(" ") == "12 13 14 15 16 17 18 19 20 21 22 23"
+  expect tab.count(css("#ribbons .drawing .closed-day")) == 4
+  expect extent_of(tab, "#ribbons .drawing .closed-day:first-of-type", 12) == "1.0 to 2.0"
+  expect extent_of(tab, "#ribbons .drawing .closed-day:last-of-type", 12) == "9.0 to 10.0"
+}
+
+test "the last ribbon passes through the bands of the tariff" {
+  tab = open_tab("/")
+  expect extent_of(tab, "[data-box='14'] .demurrage.free", 12) == "0.0 to 5.0"
+  expect extent_of(tab, "[data-box='14'] .demurrage.first", 12) == "5.0 to 8.0"
+  expect extent_of(tab, "[data-box='14'] .demurrage.second", 12) == "8.0 to 10.5"
+  expect extent_of(tab, "[data-box='14'] .detention.free", 12) == "10.5 to 12.0"
+  expect tab.attribute(css("[data-box='14'] .unloaded"), "x") == "87.500%"
+}

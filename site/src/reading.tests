@@ -1,0 +1,17 @@
+// Ways for the page tests to read the page back.
+import test_tabs { BrowserTab, css }
+
+pub fn text_of(tab: BrowserTab, selector: Str) -> Text { tab.texts(css(selector)).join(" | ") }
+
+// An attribute that's a number of pixels or a percentage.
+pub fn number_of(tab: BrowserTab, selector: Str, attribute: Str) -> F64 {
+  text = tab.attribute(css(selector), attribute) else panic("there's no such attribute")
+  text.replace("%", "").to_float() else panic("the attribute isn't a number")
+}
+
+// The columns that a shape covers in a drawing of `count` columns, such as "0.0 to 2.5".
+pub fn extent_of(tab: BrowserTab, selector: Str, count: Int) -> Text {
+  from = number_of(tab, selector, "x") * F64(count) / 100.0
+  to = from + number_of(tab, selector, "width") * F64(count) / 100.0
+  "{from.to_fixed(1)} to {to.to_fixed(1)}"
+}

@@ -1,0 +1,21 @@
+// How sums, dates and delays are written.
+import ./rules/calendar { Day, date_of, weekday }
+import ./rules/tariff { Cents }
+
+const months: List<Text> = [
+  "Jan", "Feb", "Mar", "Apr", "May", "Jun", "Jul", "Aug", "Sep", "Oct", "Nov", "Dec",
+]
+
+pub fn money(cents: Cents) -> Text {
+  require cents >= 0
+
+  "${(cents / 100).with_commas()}.{(cents % 100).zero_pad(2)}"
+}
+
+pub fn month(day: Day) -> Text { months[date_of(day).month - 1] }
+
+pub fn date(day: Day) -> Text { "{weekday(day).short} {date_of(day).day} {month(day)}" }
+
+expect money(0) == "$0.00"
+expect money(1_234_05) == "$1,234.05"
+expect date(0) == "Thu 1 Jan"
