@@ -1,6 +1,8 @@
+import ./masthead { Masthead }
 import ./plates/inks { Inks }
 import ./plates/ribbons { Ribbons }
 import ./plates/scale { Columns, Timeline }
+import ./reckoning { Reckoning }
 import ./rules/bill { Bill }
 import ./rules/plan { sample }
 
@@ -16,8 +18,11 @@ live timeline = Timeline {
 view Page() {
   <div class="almanac light">
     <Inks/>
-    <h1>"When the Free Days End"</h1>
+    <div class="margin">
+      <Masthead boxes={@plan.boxes}/>
+    </div>
     <main>
+      <Reckoning bill={@bill}/>
       <Ribbons bill={@bill} timeline={@timeline}/>
     </main>
   </div>

@@ -1,0 +1,26 @@
+.almanac {
+  display: grid;
+  grid-template-columns: 19rem minmax(0, 1fr);
+  max-width: 112rem;
+  margin: 0 auto;
+  background: none;
+}
+
+/* The controls scroll by themselves, so that the plates stay in sight while any is adjusted. */
+.margin {
+  position: sticky;
+  top: 0;
+  height: 100dvh;
+  padding: 0.8rem 1rem 2rem;
+  overflow-y: auto;
+  scrollbar-width: thin;
+  scrollbar-color: var(--rule) transparent;
+  border-right: 3px double var(--ink);
+}
+
+main { display: flex; flex-direction: column; gap: 0.7rem; padding: 0.8rem 1.1rem 3rem; }
+
+@media (max-width: 56rem) {
+  .almanac { display: flex; flex-direction: column; gap: 0.7rem; padding: 0.8rem 0.6rem 0; }
+  .margin, main { display: contents; }
+}

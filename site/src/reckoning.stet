@@ -1,0 +1,34 @@
+// The total and its four parts, which are also the key to the plates' colors.
+import ./rules/bill { Bill }
+import ./rules/charges { Charge }
+import ./words { money }
+
+table gloss(charge: Charge) -> Str {
+  :demurrage => "overstay at the terminal"
+  :detention => "kept too long outside"
+  :storage   => "nights waiting full"
+  :haulage   => "the trucks’ round trips"
+}
+
+pub view Reckoning(bill: Bill) {
+  <section id="reckoning" aria-label="The reckoning">
+    <dl>
+      <div class="total">
+        <dt class="capitals">"This plan costs"</dt>
+        <dd class="figure" aria-live="polite">{money(bill.total())}</dd>
+      </div>
+      for charge in Charge.all {
+        <div class="part">
+          <dt class="capitals">
+            <svg width="12" height="12" aria-hidden="true">
+              <rect class="inked {charge.name} second" width="12" height="12"/>
+            </svg>
+            {charge.title}
+          </dt>
+          <dd class="figure">{money(bill.owed.get(charge))}</dd>
+          <dd class="gloss">{gloss(charge)}</dd>
+        </div>
+      }
+    </dl>
+  </section>
+}
