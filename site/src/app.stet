@@ -1,3 +1,5 @@
+import widgets/toasts
+import ./controls/controls { Particulars, Suppositions }
 import ./masthead { Masthead }
 import ./plates/inks { Inks }
 import ./plates/ribbons { Ribbons }
@@ -20,10 +22,15 @@ view Page() {
     <Inks/>
     <div class="margin">
       <Masthead boxes={@plan.boxes}/>
+      <div class="suppositions"><Suppositions plan={edit @plan}/></div>
+      <div class="particulars">
+        <Particulars plan={edit @plan}/>
+      </div>
     </div>
     <main>
       <Reckoning bill={@bill}/>
       <Ribbons bill={@bill} timeline={@timeline}/>
     </main>
+    <toasts.ToastList/>
   </div>
 }

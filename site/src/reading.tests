@@ -15,3 +15,12 @@ pub fn extent_of(tab: BrowserTab, selector: Str, count: Int) -> Text {
   to = from + number_of(tab, selector, "width") * F64(count) / 100.0
   "{from.to_fixed(1)} to {to.to_fixed(1)}"
 }
+
+pub fn total_of(tab: BrowserTab) -> Text { text_of(tab, "#reckoning .total .figure") }
+
+pub fn parts_of(tab: BrowserTab) -> Text { text_of(tab, "#reckoning .part .figure") }
+
+pub fn enter(tab: BrowserTab, field: Str, text: Str) {
+  tab.type(css("input[aria-label=\"{field}\"]"), text)
+  tab.press("enter")
+}

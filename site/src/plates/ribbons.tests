@@ -1,5 +1,5 @@
 import test_tabs { css, open_tab }
-import ../reading { extent_of, text_of }
+import ../reading { enter, extent_of, text_of }
 
 with test_tabs
 
@@ -27,4 +27,17 @@ test "the last ribbon passes through the bands of the tariff" {
   expect extent_of(tab, "[data-box='14'] .demurrage.second", 12) == "8.0 to 10.5"
   expect extent_of(tab, "[data-box='14'] .detention.free", 12) == "10.5 to 12.0"
   expect tab.attribute(css("[data-box='14'] .unloaded"), "x") == "87.500%"
+}
+
+test "a box that's collected early waits in the yard, and runs into detention" {
+  tab = open_tab("/")
+  enter(tab, "Trucks", "5")
+  expect extent_of(tab, "[data-box='14'] .demurrage", 12) == "0.0 to 4.5"
+  expect extent_of(tab, "[data-box='14'] .detention.free", 12) == "4.5 to 8.0"
+  expect extent_of(tab, "[data-box='14'] .detention.first", 12) == "8.0 to 11.0"
+  expect extent_of(tab, "[data-box='14'] .detention.second", 12) == "11.0 to 12.0"
+  expect extent_of(tab, "[data-box='14'] .storage", 12) == "4.5 to 10.5"
+  expect tab.attribute(css("[data-box='14'] .unloaded"), "x") == "87.500%"
+  expect text_of(tab, "[data-box='14'] .sum") == "$485.00"
+  expect tab.texts(css(".trip-count")).join("") == "55422222"
 }

@@ -4,8 +4,10 @@
 pub type Cents = Int
 pub type Rate = Int where 0 <= it <= 999_999
 
-pub type FreeDays = Int where 0 <= it <= 30
-pub type BandDays = Int where 1 <= it <= 30
+pub const max_days = 30
+
+pub type FreeDays = Int where 0 <= it <= max_days
+pub type BandDays = Int where 1 <= it <= max_days
 
 // A number of days, which can't be more than the calendar has.
 pub type Stay = Int where 0 <= it <= 3_000_000

@@ -1,0 +1,72 @@
+// The controls for a plan, with those that are tried most often first.
+import ../rules/plan { Plan, max_boxes, max_delay, max_trucks, max_unloading }
+import ../words { date }
+import ./fields { DateField, Group, Line, RateField, Stepper }
+import ./tariff_fields { TariffFields }
+
+pub view Suppositions(edit plan: Plan) {
+  <Group id="suppositions" title="Suppose">
+    <Stepper
+      name="Days the ship is late"
+      count={@plan.delay}
+      low={0}
+      high={max_delay}
+      on.change={@plan.delay = value}
+    />
+    <Stepper
+      name="Trucks"
+      count={@plan.trucks}
+      low={1}
+      high={max_trucks}
+      on.change={@plan.trucks = value}
+    />
+    <Stepper
+      name="Boxes unloaded a day"
+      count={@plan.unloading}
+      low={1}
+      high={max_unloading}
+      on.change={@plan.unloading = value}
+    />
+    <Stepper
+      name="Places in the yard"
+      count={@plan.yard_places}
+      low={0}
+      high={max_boxes}
+      on.change={@plan.yard_places = value}
+    />
+  </Group>
+}
+
+pub view Particulars(edit plan: Plan) {
+  <Group title="The shipment">
+    <Stepper
+      name="Containers"
+      count={@plan.boxes}
+      low={1}
+      high={max_boxes}
+      on.change={@plan.boxes = value}
+    />
+    <Line label="Ship due"><DateField name="Ship due" day={edit @plan.due}/></Line>
+    <small id="arrival">{arrival_note(@plan)}</small>
+  </Group>
+  <TariffFields
+    title="Demurrage"
+    free_label="Free days at the terminal"
+    tariff={edit @plan.demurrage}
+  />
+  <TariffFields title="Detention" free_label="Free days outside" tariff={edit @plan.detention}/>
+  <Group title="Yard and haulage">
+    <Line label="A box’s night in the yard">
+      <RateField name="A box’s night in the yard" rate={edit @plan.yard_rate}/>
+    </Line>
+    <Line label="A truck’s round trip">
+      <RateField name="A truck’s round trip" rate={edit @plan.trip_rate}/>
+    </Line>
+  </Group>
+}
+
+fn arrival_note(plan: Plan) -> Text {
+  (arrival, discharge) = (plan.arrival(), plan.discharge_day())
+  if arrival == discharge { return "It arrives and is discharged on {date(arrival)}." }
+  "It arrives on {date(arrival)} to a closed terminal, and is discharged on {date(discharge)}."
+}

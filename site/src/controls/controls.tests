@@ -1,0 +1,81 @@
+import test_tabs { open_tab }
+import ../reading { enter, parts_of, text_of, total_of }
+
+with test_tabs
+
+test "a third truck moves part of the bill out of the terminal" {
+  tab = open_tab("/")
+  tab.click("Trucks: one more")
+  expect parts_of(tab) == "$840.00 | $675.00 | $495.00 | $2,200.00"
+  tab.click("Trucks: one fewer")
+  tab.click("Trucks: one fewer")
+  expect total_of(tab) == "$21,542.50" and tab.is_disabled("Trucks: one fewer")
+}
+
+// The entries are made one after another, and the totals come from a separate program.
+test "every field changes its own part of the plan" {
+  entries: List<(Text, Text, Text)> = [
+    ("Days the ship is late", "12", "$9,245.00"),
+    ("Trucks", "3", "$6,880.00"),
+    ("Boxes unloaded a day", "1", "$18,672.50"),
+    ("Places in the yard", "9", "$18,792.50"),
+    ("Containers", "20", "$42,387.50"),
+    ("A box’s night in the yard", "10.01", "$40,051.87"),
+    ("A truck’s round trip", "99.99", "$39,751.57"),
+    ("Free days at the terminal", "2", "$49,644.07"),
+    ("Demurrage, first band: days", "1", "$53,211.57"),
+    ("Demurrage, first band: daily rate", "50", "$51,811.57"),
+    ("Demurrage, second band: days", "2", "$53,379.07"),
+    ("Demurrage, second band: daily rate", "60.5", "$49,287.07"),
+    ("Demurrage, last band: daily rate", "70.25", "$33,316.57"),
+    ("Free days outside", "2", "$39,331.57"),
+    ("Detention, first band: days", "1", "$42,896.57"),
+    ("Detention, first band: daily rate", "50", "$42,421.57"),
+    ("Detention, second band: days", "2", "$44,291.57"),
+    ("Detention, second band: daily rate", "60.5", "$42,034.07"),
+    ("Detention, last band: daily rate", "70.25", "$26,339.82"),
+  ]
+  tab = open_tab("/")
+  for (field, text, total) in entries {
+    enter(tab, field, text)
+    expect (field, total_of(tab)) == (field, total)
+  }
+}
+
+test "a count that's out of range is turned down, with the reason" {
+  tab = open_tab("/")
+  enter(tab, "Containers", each("0", "41", "-3"))
+  expect tab.is_visible("Containers must be from 1 to 40.")
+  expect tab.value("Containers") == "14" and total_of(tab) == "$5,075.00"
+}
+
+test "an entry that isn't a rate changes nothing, and doesn't stay in the field" {
+  tab = open_tab("/")
+  enter(tab, "A truck’s round trip", each("", "lots", "-1", "1.23456", "10000"))
+  tab.focus("Containers")
+  expect tab.value("A truck’s round trip") == "110.00" and total_of(tab) == "$5,075.00"
+}
+
+test "a step follows on from a count that was typed and not yet entered" {
+  tab = open_tab("/")
+  tab.type("Containers", "20")
+  tab.click("Containers: one more")
+  expect tab.value("Containers") == "21"
+}
+
+test "a ship that arrives on a Sunday is discharged on the Monday" {
+  tab = open_tab("/")
+  expect text_of(tab, "#arrival") == "It arrives and is discharged on Fri 12 Mar."
+  tab.type("Ship due", "2027-03-03")
+  expect text_of(tab, "#arrival")
+    == "It arrives on Sun 7 Mar to a closed terminal, and is discharged on Mon 8 Mar."
+  expect total_of(tab) == "$3,585.00"
+}
+
+test "a date that's left half typed is put back" {
+  tab = open_tab("/")
+  tab.type("Ship due", each("", "0002-03-08"))
+  tab.focus("Containers")
+  expect tab.value("Ship due") == "2027-03-08" and total_of(tab) == "$5,075.00"
+  expect tab.is_visible("Give a whole date, in the years 2000 to 2099.")
+}

@@ -1,0 +1,112 @@
+// The kinds of field that the controls are made of. Each turns down an entry that's out of range,
+// and says why.
+import time
+import widgets/toasts
+import ../rules/calendar { PlanDay, date_of }
+import ../rules/tariff { Rate }
+
+type Dollars = Decimal(2)
+
+pub view Group(title: Str, children: view(), ...fieldset) {
+  <fieldset ...>
+    <legend class="capitals">{title}</legend>
+    children()
+  </fieldset>
+}
+
+// A line of a group, with dots that lead from its words to its field.
+pub view Line(label: Str, children: view()) {
+  <div class="line"><span>{label}</span><span class="leader"></span>children()</div>
+}
+
+pub view CountField(name: Str, count: Int, low: Int, high: Int, on.change: Int) {
+  <input
+    class="count"
+    type="number"
+    aria-label={name}
+    min={low}
+    max={high}
+    value={count}
+    on.change={
+      if low <= value <= high {
+        on.change(value)
+      } else {
+        toasts.show("{name} must be from {low} to {high}.", kind: :warning)
+      }
+    }
+  />
+}
+
+pub view Stepper(name: Str, count: Int, low: Int, high: Int, on.change: Int) {
+  <Line label={name}>
+    <span class="stepper">
+      <button
+        aria-label="{name}: one fewer"
+        disabled={count <= low}
+        on.click={on.change(count - 1)}
+      >
+        "−"
+      </button>
+      <CountField name={name} count={count} low={low} high={high} on.change={on.change(value)}/>
+      <button
+        aria-label="{name}: one more"
+        disabled={count >= high}
+        on.click={on.change(count + 1)}
+      >
+        "+"
+      </button>
+    </span>
+  </Line>
+}
+
+pub view RateField(name: Str, edit rate: Rate) {
+  fn enter(dollars: Dollars) {
+    if Rate.of(dollars.units) is some(cents) {
+      @rate = cents
+    } else {
+      toasts.show("A rate must be from $0.00 to $9,999.99.", kind: :warning)
+    }
+  }
+
+  <span class="money">
+    "$"
+    <input
+      class="rate"
+      inputmode="decimal"
+      aria-label={name}
+      value={Dollars.units(@rate)}
+      on.change={enter(value)}
+    />
+  </span>
+}
+
+// A date passes through years such as 0002 as it's typed, so the field keeps its own copy, and
+// only complains once it's left.
+pub view DateField(name: Str, edit day: PlanDay) {
+  var typed = some(date_of(@day))
+  live entered = plan_day(@typed)
+
+  task follow_the_plan {
+    restart on @day
+
+    @typed = date_of(@day)
+  }
+
+  fn leave() {
+    if @entered is none { toasts.show(date_help, kind: :warning) }
+    @typed = date_of(@day)
+  }
+
+  <input
+    type="date"
+    aria-label={name}
+    max="2099-12-31"
+    value={edit @typed}
+    on.input={if @entered is some(entered) { @day = entered }}
+    on.blur={leave()}
+  />
+}
+
+pub const date_help = "Give a whole date, in the years 2000 to 2099."
+
+pub fn plan_day(date: time.Date?) -> PlanDay? { PlanDay.of((try date).day_number()) }
