@@ -16,6 +16,8 @@ pub fn month(day: Day) -> Text { months[date_of(day).month - 1] }
 
 pub fn date(day: Day) -> Text { "{weekday(day).short} {date_of(day).day} {month(day)}" }
 
+pub fn full_date(day: Day) -> Text { "{date(day)} {date_of(day).year}" }
+
 expect money(0) == "$0.00"
 expect money(1_234_05) == "$1,234.05"
 expect date(0) == "Thu 1 Jan"

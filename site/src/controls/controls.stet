@@ -1,6 +1,7 @@
 // The controls for a plan, with those that are tried most often first.
 import ../rules/plan { Plan, max_boxes, max_delay, max_trucks, max_unloading }
 import ../words { date }
+import ./closed_days { ClosedDayFields }
 import ./fields { DateField, Group, Line, RateField, Stepper }
 import ./tariff_fields { TariffFields }
 
@@ -63,6 +64,8 @@ pub view Particulars(edit plan: Plan) {
       <RateField name="A truck’s round trip" rate={edit @plan.trip_rate}/>
     </Line>
   </Group>
+  <ClosedDayFields place={:warehouse} calendar={edit @plan.calendar}/>
+  <ClosedDayFields place={:terminal} calendar={edit @plan.calendar}/>
 }
 
 fn arrival_note(plan: Plan) -> Text {

@@ -36,6 +36,19 @@ pub fn Closures.is_open(self, day: Day) -> Bool {
   not @weekdays.has(weekday(day)) and not @dates.any(date => date == day)
 }
 
+pub fn Closures.with_weekday_toggled(self, day: Weekday) -> Closures {
+  weekdays = Weekday.all.filter(other => @weekdays.has(other) != (other == day))
+  Closures { ..self, weekdays }
+}
+
+pub fn Closures.without_date(self, day: PlanDay) -> Closures {
+  Closures { ..self, dates: @dates.filter(other => other != day) }
+}
+
+pub fn Closures.with_date(self, day: PlanDay) -> Closures {
+  Closures { ..self, dates: (@without_date(day).dates + [day]).sorted() }
+}
+
 pub table Place | title: Str {
   terminal      | "Terminal"
   warehouse     | "Warehouse"
@@ -47,6 +60,18 @@ pub data Calendar { terminal: Closures, warehouse: Closures }
 
 fn share_a_weekday(terminal: Closures, warehouse: Closures) -> Bool {
   Weekday.all.any(day => not terminal.weekdays.has(day) and not warehouse.weekdays.has(day))
+}
+
+pub fn Calendar.closures(self, place: Place) -> Closures {
+  if place == :terminal { @terminal } else { @warehouse }
+}
+
+// Returns none if the trucks would be left with no weekday.
+pub fn Calendar.with_closures(self, place: Place, closures: Closures) -> Calendar? {
+  terminal = if place == :terminal { closures } else { @terminal }
+  warehouse = if place == :warehouse { closures } else { @warehouse }
+  if not share_a_weekday(terminal, warehouse) { return none }
+  Calendar { terminal, warehouse }
 }
 
 pub type Work = discharging | hauling | unloading

@@ -1,0 +1,6 @@
+.week { display: grid; grid-template-columns: repeat(7, 1fr); gap: 2px; font-size: 0.82rem; }
+.week button { min-width: 0; padding: 0; }
+.week button[aria-pressed="true"] { background: var(--ink); color: var(--plate); }
+
+.action { width: 4.6rem; padding: 0; }
+form { flex-direction: row; }
