@@ -20,6 +20,13 @@
 
 main { display: flex; flex-direction: column; gap: 0.7rem; padding: 0.8rem 1.1rem 3rem; }
 
+.plates { display: grid; grid-template-columns: minmax(0, 1fr); gap: 0.7rem; }
+
+@media (min-width: 76rem) {
+  .plates { grid-template-columns: repeat(2, minmax(0, 1fr)); }
+  .plates :global(#ribbons) { grid-row: span 2; }
+}
+
 @media (max-width: 56rem) {
   .almanac { display: flex; flex-direction: column; gap: 0.7rem; padding: 0.8rem 0.6rem 0; }
   .margin, main { display: contents; }

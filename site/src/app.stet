@@ -2,6 +2,7 @@ import widgets/toasts
 import ./controls/controls { Particulars, Suppositions }
 import ./masthead { Masthead }
 import ./plates/inks { Inks }
+import ./plates/mounting { Mounting }
 import ./plates/ribbons { Ribbons }
 import ./plates/scale { Columns, Timeline }
 import ./reckoning { Reckoning }
@@ -29,7 +30,10 @@ view Page() {
     </div>
     <main>
       <Reckoning bill={@bill}/>
-      <Ribbons bill={@bill} timeline={@timeline}/>
+      <div class="plates">
+        <Ribbons bill={@bill} timeline={@timeline}/>
+        <Mounting bill={@bill} timeline={@timeline}/>
+      </div>
     </main>
     <toasts.ToastList/>
   </div>

@@ -24,3 +24,8 @@ pub fn enter(tab: BrowserTab, field: Str, text: Str) {
   tab.type(css("input[aria-label=\"{field}\"]"), text)
   tab.press("enter")
 }
+
+// The dollars that a height on a plate stands for, where the top of its axis is `top` dollars.
+pub fn dollars_at(tab: BrowserTab, selector: Str, attribute: Str, top: F64) -> Text {
+  ((182.0 - number_of(tab, selector, attribute)) / 160.0 * top).to_fixed(2)
+}

@@ -10,11 +10,12 @@ import ./scale { Columns, Timeline }
 import ./stretches { stretches }
 
 const header_height = 45
+const ribbons_height = 420
 const diamond = "M0 -5.5 L5 0 L0 5.5 L-5 0 Z"
 
 pub view Ribbons(bill: Bill, timeline: Timeline) {
   schedule = bill.schedule
-  row_height = if schedule.journeys.size > 20 { 16 } else { 18 }
+  row_height = (ribbons_height / schedule.journeys.size).clamp(14, 44)
   bottom = header_height + row_height * schedule.journeys.size + 6
 
   <Plate id="ribbons" number="Plate I" title="The Passage of Each Container">
@@ -25,7 +26,7 @@ pub view Ribbons(bill: Bill, timeline: Timeline) {
         role="img"
         aria-label="A ribbon for each container, from discharge to empty return"
       >
-        <DayLabels timeline={timeline} top={0} room={32}/>
+        <DayLabels timeline={timeline} top={0} room={20}/>
         <ClosedDays
           timeline={timeline}
           calendar={schedule.plan.calendar}
@@ -42,10 +43,15 @@ pub view Ribbons(bill: Bill, timeline: Timeline) {
           <g
             class="ribbon"
             data-box={row + 1}
-            transform="translate(0 {header_height + 12 + row * row_height})"
+            transform="translate(0 {header_height + 3 + row * row_height + row_height / 2})"
           >
             <text class="faded" x="-7" y="4" text-anchor="end">"{row + 1}"</text>
-            <Ribbon plan={schedule.plan} box={box} columns={timeline.columns}/>
+            <Ribbon
+              plan={schedule.plan}
+              box={box}
+              columns={timeline.columns}
+              thickness={F64(row_height) * 0.6}
+            />
             <Sum cents={box_total(schedule.plan, box)}/>
           </g>
         }
@@ -63,14 +69,14 @@ pub view Ribbons(bill: Bill, timeline: Timeline) {
   </Plate>
 }
 
-view Ribbon(plan: Plan, box: Journey, columns: Columns) {
+view Ribbon(plan: Plan, box: Journey, columns: Columns, thickness: F64) {
   for i, stretch in stretches(plan, box) key i {
     <rect
       class="inked {stretch.charge.name} {stretch.band.name}"
       x={columns.span(stretch.from)}
       width={columns.span(stretch.to - stretch.from)}
-      y="-5.5"
-      height="11"
+      y={-thickness / 2.0}
+      height={thickness}
     />
   }
   if box.unloaded > box.collected {

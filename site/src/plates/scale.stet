@@ -8,6 +8,12 @@ pub fn Columns.span(self, columns: F64) -> Text { "{(100.0 * columns / F64(@coun
 pub fn Columns.left(self, column: Int) -> Text { @span(F64(column)) }
 pub fn Columns.middle(self, column: Int) -> Text { @span(F64(column) + 0.5) }
 
+// How to align a long label on a column, so that it stays on the plate.
+pub fn Columns.anchor(self, column: Int) -> Literal {
+  if column * 10 < @count { return "start" }
+  if (column + 1) * 10 > @count * 9 { "end" } else { "middle" }
+}
+
 // Whether a column gets one of at most `room` labels. The step between labels is a power of two,
 // so those that fit a narrow plate are among those that fit a wide one.
 pub fn Columns.is_labeled(self, column: Int, room: Int) -> Bool {

@@ -1,0 +1,77 @@
+// Plate II shows what's owed by the end of each day.
+import ../rules/bill { Bill }
+import ../words { date, money }
+import ./column_picker { ColumnPicker }
+import ./day_axis { ClosedDays, DayLabels }
+import ./money_axis { MoneyAxis, MoneyScale, Reading, Stack, plot_bottom, plot_top }
+import ./plate { Plate }
+import ./scale { Timeline }
+
+pub view Mounting(bill: Bill, timeline: Timeline) {
+  var touched: Int? = none
+
+  // A day that was touched in one plan would be another date in the next.
+  task forget_the_day {
+    restart on bill.schedule.plan
+
+    @touched = none
+  }
+
+  columns = timeline.columns
+  last = bill.running.size - 1
+  column = min(@touched else last, last)
+  scale = MoneyScale(bill.total())
+
+  <Plate id="mounting" number="Plate II" title="The Mounting Bill">
+    <ColumnPicker
+      aria-label="Day of the bill"
+      aria-valuetext={day_account(bill, column)}
+      count={columns.count}
+      chosen={column}
+      on.pick={@touched = value}
+    >
+      <svg class="drawing" height={plot_bottom + 44} aria-hidden="true">
+        <ClosedDays
+          timeline={timeline}
+          calendar={bill.schedule.plan.calendar}
+          top={plot_top}
+          bottom={plot_bottom}
+        />
+        <MoneyAxis scale={scale}/>
+        for day, owed in bill.running key day {
+          <g data-day={day}>
+            <Stack owed={owed} scale={scale} x={columns.left(day)} width={columns.span(1.0)}/>
+          </g>
+        }
+        <DayLabels timeline={timeline} top={plot_bottom} room={20}/>
+        <Reading
+          columns={columns}
+          column={column}
+          scale={scale}
+          cents={bill.running[column].total()}
+        />
+      </svg>
+    </ColumnPicker>
+    <p class="caption">
+      {if @touched is none { summary(bill) } else { day_account(bill, column) }}
+    </p>
+  </Plate>
+}
+
+fn added_on(bill: Bill, column: Int) -> Int {
+  before = if column == 0 { 0 } else { bill.running[column - 1].total() }
+  bill.running[column].total() - before
+}
+
+fn summary(bill: Bill) -> Text {
+  "The bill stops on {date(bill.schedule.last_day)}, when the last empty box is back. "
+    + "Touch a day to see what it adds."
+}
+
+fn day_account(bill: Bill, column: Int) -> Text {
+  schedule = bill.schedule
+  day = schedule.first_day + column
+  "{date(day)} adds {money(added_on(bill, column))}, with {schedule.collections(day)} collected, "
+    + "{schedule.unloadings(day)} unloaded, {schedule.returns(day)} returned "
+    + "and {schedule.boxes_in_yard(day)} left full in the yard."
+}

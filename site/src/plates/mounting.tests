@@ -1,0 +1,39 @@
+import test_tabs { css, open_tab }
+import ../reading { dollars_at, enter, extent_of, text_of }
+
+with test_tabs
+
+test "each day's column is as high as the bill so far" {
+  tab = open_tab("/")
+  expect text_of(tab, "#mounting .tick")
+    == "$0 | $1,000 | $2,000 | $3,000 | $4,000 | $5,000 | $6,000"
+  for day, dollars in [220, 220, 220, 440, 660, 1840, 2780, 3480, 3865, 4250, 4855, 5075] {
+    expect dollars_at(tab, "[data-day='{day}'] rect:last-of-type", "y", 6000.0) == "{dollars}.00"
+    expect extent_of(tab, "[data-day='{day}'] .haulage", 12) == "{day}.0 to {day + 1}.0"
+  }
+
+  expect text_of(tab, "#mounting .reading") == "$5,075.00"
+}
+
+test "a column stacks the four charges" {
+  tab = open_tab("/")
+  enter(tab, "Trucks", "3")
+  expect dollars_at(tab, "[data-day='11'] .haulage", "y", 5000.0) == "2200.00"
+  expect dollars_at(tab, "[data-day='11'] .storage", "y", 5000.0) == "2695.00"
+  expect dollars_at(tab, "[data-day='11'] .detention", "y", 5000.0) == "3370.00"
+  expect dollars_at(tab, "[data-day='11'] .demurrage", "y", 5000.0) == "4210.00"
+}
+
+test "a chosen day tells what it adds, until the plan changes" {
+  tab = open_tab("/")
+  enter(tab, "Trucks", "3")
+  tab.press_in("Day of the bill", "home")
+  expect text_of(tab, "#mounting .caption")
+    == "Fri 12 Mar adds $352.50, with 3 collected, 2 unloaded, 0 returned and 1 left full in the yard."
+  tab.press("right")
+  expect tab.has_text(css("#mounting .caption"), "Sat 13 Mar adds $22.50, with 0 collected")
+  expect text_of(tab, "#mounting .reading") == "$375.00"
+  enter(tab, "Trucks", "2")
+  expect text_of(tab, "#mounting .reading") == "$5,075.00"
+  expect tab.has_text(css("#mounting .caption"), "The bill stops on Tue 23 Mar")
+}
