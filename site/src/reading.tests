@@ -29,3 +29,7 @@ pub fn enter(tab: BrowserTab, field: Str, text: Str) {
 pub fn dollars_at(tab: BrowserTab, selector: Str, attribute: Str, top: F64) -> Text {
   ((182.0 - number_of(tab, selector, attribute)) / 160.0 * top).to_fixed(2)
 }
+
+pub fn plate_totals(tab: BrowserTab) -> List<Text> {
+  tab.texts(css("#ribbons .total .sum, #mounting .reading, #delays .reading"))
+}

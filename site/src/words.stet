@@ -18,6 +18,11 @@ pub fn date(day: Day) -> Text { "{weekday(day).short} {date_of(day).day} {month(
 
 pub fn full_date(day: Day) -> Text { "{date(day)} {date_of(day).year}" }
 
+pub fn lateness(delay: Int) -> Text {
+  if delay == 0 { "on time" } else { "{delay.with_noun("day", "days")} late" }
+}
+
+expect lateness(0) == "on time" and lateness(1) == "1 day late"
 expect money(0) == "$0.00"
 expect money(1_234_05) == "$1,234.05"
 expect date(0) == "Thu 1 Jan"

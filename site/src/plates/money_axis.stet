@@ -45,7 +45,9 @@ pub view MoneyAxis(scale: MoneyScale) {
     y = scale.y(line * scale.step)
     <line class={if line == 0 { "rule" } else { "hairline" }} x2="100%" y1={y} y2={y}/>
     <line class="rule" x1="-3" y1={y} y2={y}/>
-    <text class="faded tick" x="-6" y={y + 4.0} text-anchor="end">{scale.label(line)}</text>
+    <text class="faded tick" x="-6" y={if line == 0 { y } else { y + 4.0 }} text-anchor="end">
+      {scale.label(line)}
+    </text>
   }
   <line class="rule" y1={plot_top} y2={plot_bottom}/>
 }

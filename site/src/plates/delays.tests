@@ -1,0 +1,70 @@
+import test_tabs { BrowserTab, css, open_blank_tab, open_tab }
+import ../reading { dollars_at, enter, number_of, plate_totals, text_of }
+
+with test_tabs
+
+const plot = "Days of delay"
+
+fn x_of(tab: BrowserTab, delay: Int) -> F64 {
+  tab.bounding_box(plot).width * (F64(delay) + 0.5) / 29.0
+}
+
+test "at every delay, the point is at the total, and all three plates agree" {
+  set_time_limit(120s)
+  totals = [
+    3585, 4065, 4305, 4305, 5075, 5845, 3585, 3585, 4065, 4605, 6310, 7850, 9245, 6530, 6530, 7250,
+    8665, 9675, 8105, 8105, 5075, 5075, 4065, 4305, 4305, 5075, 5845, 3585, 3585,
+  ]
+  tab = open_tab("/")
+  tab.press_in(plot, "home")
+  for delay, dollars in totals {
+    expect dollars_at(tab, "[data-delay='{delay}'] .point", "cy", 10_000.0) == "{dollars}.00"
+    expect plate_totals(tab) == List.filled(3, "${dollars.with_commas()}.00")
+    tab.press("right")
+  }
+
+  expect tab.value("Days the ship is late") == "28"
+}
+
+test "the plate shows the free days that are lost, and the steepest jump" {
+  tab = open_tab("/")
+  expect tab.has_text(
+    css("#delays .caption"),
+    "Fri 12 Mar, 4 days late: closed days swallow 2 of the terminal’s 5 free days.",
+  )
+  expect number_of(tab, "[data-delay='4'] .lost", "height").to_fixed(1) == "5.2"
+  expect number_of(tab, "[data-delay='7'] .lost", "height") == 0.0
+  expect text_of(tab, ".jump") == "+$1,705.00"
+  enter(tab, "Free days at the terminal", "0")
+  expect tab.has_text(css("#delays .caption"), "the terminal gives no free days to lose")
+}
+
+test "a drag redraws the other plates, and stops when the button is let go" {
+  tab = open_tab("/")
+  tab.point_at(plot, x_of(tab, 12), 100.0)
+  expect tab.value("Days the ship is late") == "4"
+  tab.pointer_down()
+  expect plate_totals(tab) == List.filled(3, "$9,245.00")
+  expect tab.texts(css("#ribbons .date")).first() == "20"
+  expect text_of(tab, "#ribbons .month") == "Mar | Apr"
+  tab.point_at(plot, x_of(tab, 17), 100.0)
+  tab.pointer_up()
+  tab.point_at(plot, x_of(tab, 2), 100.0)
+  expect tab.value("Days the ship is late") == "17"
+}
+
+test "a finger picks a day by a tap or a slide, but not by scrolling past" {
+  tab = open_blank_tab()
+  tab.add_touch_screen()
+  tab.visit("/")
+  tab.finger_down(plot, x_of(tab, 20), 100.0)
+  tab.cancel_touch()
+  expect tab.value("Days the ship is late") == "4"
+  tab.finger_down(plot, x_of(tab, 9), 100.0)
+  tab.finger_up()
+  expect tab.value("Days the ship is late") == "9"
+  tab.finger_down(plot, x_of(tab, 9), 100.0)
+  tab.finger_move(plot, x_of(tab, 15), 100.0)
+  expect tab.value("Days the ship is late") == "15"
+  tab.finger_up()
+}
