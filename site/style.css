@@ -8,11 +8,12 @@
   --ink: #2a2118;
   --faded-ink: #665844;
   --rule: #bfae8a;
+  --highlight: #ecd9a0;
   --demurrage: #a3311f;
   --detention: #1f4a66;
   --storage: #b9820f;
   --haulage: #7c7461;
-  --saving: #2c6238;
+  --pinned: #14663a;
 
   --font-sans: "Iowan Old Style", "Palatino Linotype", Palatino, Georgia, "Liberation Serif", serif;
   --font-heading: var(--font-sans);
@@ -33,6 +34,30 @@ body {
   background: var(--paper);
   color: var(--ink);
   font-variant-numeric: lining-nums tabular-nums;
+}
+
+button:where(:not(th *, .plain, .toast *)) {
+  min-height: 2rem;
+  background: var(--plate);
+  border: 1px solid var(--faded-ink);
+  color: var(--ink);
+  white-space: nowrap;
+
+  &:hover:enabled { background: var(--highlight); }
+  &.primary { background: var(--ink); color: var(--plate); }
+  &.primary:hover:enabled { background: var(--faded-ink); }
+}
+
+/* A ruled line of words with its buttons. */
+.notice {
+  display: flex;
+  flex-wrap: wrap;
+  align-items: center;
+  gap: 0.4rem 0.5rem;
+  padding-top: 0.55rem;
+  border-top: 1px solid var(--rule);
+
+  p { flex: 1 1 22rem; margin: 0; line-height: 1.3; }
 }
 
 .capitals {
@@ -65,3 +90,5 @@ body {
 .inked.storage { fill: #e3b041; stroke: var(--storage); }
 .inked.haulage { fill: url(#haulage); stroke: var(--haulage); }
 .unloading-mark { fill: var(--ink); stroke: var(--plate); }
+.pinned-line { stroke: var(--pinned); stroke-width: 2.2; stroke-linecap: round; }
+.pinned-line.riser { stroke-width: 0.8; }

@@ -1,12 +1,11 @@
-section { display: flex; flex-wrap: wrap; align-items: center; gap: 0.5rem 1rem; }
-
-dl { display: grid; flex: 1 1 42rem; grid-template-columns: 1.2fr repeat(4, 1fr); gap: 0.6rem 0; margin: 0; }
+dl { display: grid; grid-template-columns: 1.2fr repeat(4, 1fr); gap: 0.6rem 0; margin: 0; }
 dt { display: flex; align-items: center; gap: 0.4rem; color: var(--ink); }
 dd { margin: 0; line-height: 1.2; }
 
 .part { padding-left: 0.8rem; border-left: 1px solid var(--rule); }
 .figure { font-size: 1.25rem; }
 .total .figure { padding-right: 0.8rem; font-size: 2.2rem; font-weight: 700; line-height: 1.1; }
+.change { color: var(--pinned); font-size: 0.82rem; font-weight: 700; }
 .gloss { color: var(--faded-ink); font-size: 0.82rem; font-style: italic; }
 
 @media (max-width: 44rem) {

@@ -1,7 +1,7 @@
 // The total and its four parts, which are also the key to the plates' colors.
 import ./rules/bill { Bill }
 import ./rules/charges { Charge }
-import ./words { money }
+import ./words { money, signed_money }
 
 table gloss(charge: Charge) -> Str {
   :demurrage => "overstay at the terminal"
@@ -10,7 +10,7 @@ table gloss(charge: Charge) -> Str {
   :haulage   => "the trucks’ round trips"
 }
 
-pub view Reckoning(bill: Bill) {
+pub view Reckoning(bill: Bill, pinned: Bill?) {
   <section id="reckoning" aria-label="The reckoning">
     <dl>
       <div class="total">
@@ -26,7 +26,13 @@ pub view Reckoning(bill: Bill) {
             {charge.title}
           </dt>
           <dd class="figure">{money(bill.owed.get(charge))}</dd>
-          <dd class="gloss">{gloss(charge)}</dd>
+          if pinned is some(other) and other.owed.get(charge) != bill.owed.get(charge) {
+            <dd class="change" title="Against the pinned plan">
+              {signed_money(bill.owed.get(charge) - other.owed.get(charge))}
+            </dd>
+          } else {
+            <dd class="gloss">{gloss(charge)}</dd>
+          }
         </div>
       }
     </dl>

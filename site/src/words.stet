@@ -12,6 +12,10 @@ pub fn money(cents: Cents) -> Text {
   "${(cents / 100).with_commas()}.{(cents % 100).zero_pad(2)}"
 }
 
+pub fn signed_money(cents: Cents) -> Text {
+  if cents < 0 { "−{money(-cents)}" } else { "+{money(cents)}" }
+}
+
 pub fn month(day: Day) -> Text { months[date_of(day).month - 1] }
 
 pub fn date(day: Day) -> Text { "{weekday(day).short} {date_of(day).day} {month(day)}" }

@@ -1,4 +1,4 @@
-.chosen { fill: #ecd9a0; }
+.chosen { fill: var(--highlight); }
 .point, .lost { fill: var(--ink); }
 .drawing .initial { font-size: 10.5px; }
 

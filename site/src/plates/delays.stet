@@ -1,18 +1,18 @@
 // Plate III has the total for every day of delay. Choosing one redraws the other plates.
 import ../rules/calendar { weekday }
-import ../rules/outlook { Outcome, rise_at, steepest_jump }
+import ../rules/outlook { Outcome, rise_at, steepest_jump, totals }
 import ../rules/plan { Plan, max_delay }
 import ../words { date, lateness, money }
 import ./column_picker { ColumnPicker }
-import ./money_axis { MoneyAxis, MoneyScale, Reading, Stack, plot_bottom, plot_top }
+import ./money_axis { MoneyAxis, MoneyScale, PinnedSteps, Reading, Stack, plot_bottom, plot_top }
 import ./plate { Key, KeyEntry, Plate }
 import ./scale { Columns }
 
 const columns = Columns { count: max_delay + 1 }
 
-pub view Delays(plan: Plan, outcomes: [Outcome], on.pick: Int) {
+pub view Delays(plan: Plan, outcomes: [Outcome], pinned: [Outcome], on.pick: Int) {
   chosen = outcomes[plan.delay]
-  scale = MoneyScale(outcomes.map(outcome => outcome.owed.total()).max() else 0)
+  scale = MoneyScale((totals(outcomes) + totals(pinned)).max() else 0)
 
   <Plate id="delays" number="Plate III" title="The Price of a Late Ship">
     <ColumnPicker
@@ -41,6 +41,7 @@ pub view Delays(plan: Plan, outcomes: [Outcome], on.pick: Int) {
             <Landing outcome={outcome} scale={scale} free_days={plan.demurrage.free_days}/>
           </g>
         }
+        <PinnedSteps totals={totals(pinned)} columns={columns} scale={scale}/>
         if steepest_jump(outcomes) is some(delay) {
           <Jump outcomes={outcomes} delay={delay} scale={scale}/>
         }
@@ -53,6 +54,9 @@ pub view Delays(plan: Plan, outcomes: [Outcome], on.pick: Int) {
         <rect class="lost" x="20" width="10" height="5"/>
       </KeyEntry>
       <KeyEntry label="Steepest jump"><path class="arrow" d="M26 12V0m-3 5l3-5l3 5"/></KeyEntry>
+      if not pinned.is_empty() {
+        <KeyEntry label="Pinned"><path class="pinned-line" d="M10 6h20"/></KeyEntry>
+      }
     </Key>
     <p class="caption">"{account(chosen, plan.demurrage.free_days)} Touch any day to try it."</p>
   </Plate>

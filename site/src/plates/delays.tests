@@ -11,13 +11,13 @@ fn x_of(tab: BrowserTab, delay: Int) -> F64 {
 
 test "at every delay, the point is at the total, and all three plates agree" {
   set_time_limit(120s)
-  totals = [
+  expected = [
     3585, 4065, 4305, 4305, 5075, 5845, 3585, 3585, 4065, 4605, 6310, 7850, 9245, 6530, 6530, 7250,
     8665, 9675, 8105, 8105, 5075, 5075, 4065, 4305, 4305, 5075, 5845, 3585, 3585,
   ]
   tab = open_tab("/")
   tab.press_in(plot, "home")
-  for delay, dollars in totals {
+  for delay, dollars in expected {
     expect dollars_at(tab, "[data-delay='{delay}'] .point", "cy", 10_000.0) == "{dollars}.00"
     expect plate_totals(tab) == List.filled(3, "${dollars.with_commas()}.00")
     tab.press("right")

@@ -70,6 +70,24 @@ pub view Stack(owed: Amounts, scale: MoneyScale, x: Str, width: Str) {
   }
 }
 
+// The pinned plan's totals, as a line that steps from column to column.
+pub view PinnedSteps(totals: [Cents], columns: Columns, scale: MoneyScale) {
+  for column, cents in totals key column {
+    (x, y) = (columns.left(column), scale.y(cents))
+    if column > 0 {
+      <line class="pinned-line riser" x1={x} x2={x} y1={scale.y(totals[column - 1])} y2={y}/>
+    }
+    <line
+      class="pinned-line"
+      data-pinned={column}
+      x1={x}
+      x2={columns.left(column + 1)}
+      y1={y}
+      y2={y}
+    />
+  }
+}
+
 // Marks the top of one column, and writes its sum above the plot.
 pub view Reading(columns: Columns, column: Int, scale: MoneyScale, cents: Cents) {
   x = columns.middle(column)

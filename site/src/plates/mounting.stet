@@ -3,11 +3,11 @@ import ../rules/bill { Bill }
 import ../words { date, money }
 import ./column_picker { ColumnPicker }
 import ./day_axis { ClosedDays, DayLabels }
-import ./money_axis { MoneyAxis, MoneyScale, Reading, Stack, plot_bottom, plot_top }
-import ./plate { Plate }
+import ./money_axis { MoneyAxis, MoneyScale, PinnedSteps, Reading, Stack, plot_bottom, plot_top }
+import ./plate { Key, KeyEntry, Plate }
 import ./scale { Timeline }
 
-pub view Mounting(bill: Bill, timeline: Timeline) {
+pub view Mounting(bill: Bill, pinned: Bill?, timeline: Timeline) {
   var touched: Int? = none
 
   // A day that was touched in one plan would be another date in the next.
@@ -20,7 +20,8 @@ pub view Mounting(bill: Bill, timeline: Timeline) {
   columns = timeline.columns
   last = bill.running.size - 1
   column = min(@touched else last, last)
-  scale = MoneyScale(bill.total())
+  pinned_totals = pinned?.running.map(owed => owed.total()) else []
+  scale = MoneyScale(max(bill.total(), pinned_totals.last() else 0))
 
   <Plate id="mounting" number="Plate II" title="The Mounting Bill">
     <ColumnPicker
@@ -43,6 +44,7 @@ pub view Mounting(bill: Bill, timeline: Timeline) {
             <Stack owed={owed} scale={scale} x={columns.left(day)} width={columns.span(1.0)}/>
           </g>
         }
+        <PinnedSteps totals={pinned_totals} columns={columns} scale={scale}/>
         <DayLabels timeline={timeline} top={plot_bottom} room={20}/>
         <Reading
           columns={columns}
@@ -52,6 +54,13 @@ pub view Mounting(bill: Bill, timeline: Timeline) {
         />
       </svg>
     </ColumnPicker>
+    if pinned is not none {
+      <Key>
+        <KeyEntry label="Pinned, counted from its own day of discharge">
+          <path class="pinned-line" d="M10 6h20"/>
+        </KeyEntry>
+      </Key>
+    }
     <p class="caption">
       {if @touched is none { summary(bill) } else { day_account(bill, column) }}
     </p>

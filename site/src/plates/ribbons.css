@@ -2,3 +2,4 @@
 .truck { fill: var(--faded-ink); }
 .total text { font-style: italic; }
 .total .sum { font-style: normal; font-weight: 700; }
+.pinned-inside, .pinned-outside { fill: var(--pinned); }

@@ -13,10 +13,12 @@ const header_height = 45
 const ribbons_height = 420
 const diamond = "M0 -5.5 L5 0 L0 5.5 L-5 0 Z"
 
-pub view Ribbons(bill: Bill, timeline: Timeline) {
+pub view Ribbons(bill: Bill, pinned: [Journey], timeline: Timeline) {
   schedule = bill.schedule
-  row_height = (ribbons_height / schedule.journeys.size).clamp(14, 44)
-  bottom = header_height + row_height * schedule.journeys.size + 6
+  rows = max(schedule.journeys.size, pinned.size)
+  row_height = (ribbons_height / rows).clamp(14, 44)
+  bottom = header_height + row_height * rows + 6
+  thickness = F64(row_height) * 0.56
 
   <Plate id="ribbons" number="Plate I" title="The Passage of Each Container">
     <div class="margins">
@@ -39,20 +41,25 @@ pub view Ribbons(bill: Bill, timeline: Timeline) {
           <line class="hairline" x1={x} x2={x} y1={header_height} y2={bottom}/>
         }
         <line class="rule" x2="100%" y1={header_height} y2={header_height}/>
-        for row, box in schedule.journeys key row {
+        for row in 0..rows {
           <g
             class="ribbon"
             data-box={row + 1}
             transform="translate(0 {header_height + 3 + row * row_height + row_height / 2})"
           >
             <text class="faded" x="-7" y="4" text-anchor="end">"{row + 1}"</text>
-            <Ribbon
-              plan={schedule.plan}
-              box={box}
-              columns={timeline.columns}
-              thickness={F64(row_height) * 0.6}
-            />
-            <Sum cents={box_total(schedule.plan, box)}/>
+            if schedule.journeys.get(row) is some(box) {
+              <Ribbon
+                plan={schedule.plan}
+                box={box}
+                columns={timeline.columns}
+                thickness={thickness}
+              />
+              <Sum cents={box_total(schedule.plan, box)}/>
+            }
+            if pinned.get(row) is some(box) {
+              <PinnedThread box={box} columns={timeline.columns} y={thickness * 0.6 + 1.0}/>
+            }
           </g>
         }
         <line class="rule" x2="100%" y1={bottom} y2={bottom}/>
@@ -65,7 +72,7 @@ pub view Ribbons(bill: Bill, timeline: Timeline) {
         </g>
       </svg>
     </div>
-    <RibbonKey/>
+    <RibbonKey has_pinned={not pinned.is_empty()}/>
   </Plate>
 }
 
@@ -93,6 +100,20 @@ view Ribbon(plan: Plan, box: Journey, columns: Columns, thickness: F64) {
   </svg>
 }
 
+// The same box in the pinned plan, which is thin while it's at the terminal.
+view PinnedThread(box: Journey, columns: Columns, y: F64) {
+  collection = columns.middle(box.collected - box.discharged)
+
+  <rect class="pinned-inside" x="0" width={collection} y={y} height="1.2"/>
+  <rect
+    class="pinned-outside"
+    x={collection}
+    width={columns.span(F64(box.returned - box.collected) + 0.5)}
+    y={y}
+    height="3"
+  />
+}
+
 view Trips(bill: Bill, columns: Columns) {
   <g class="truck" transform="translate(-22 -5)">
     <path d="M0 0h11v7H0zM12 2h3l2.5 2.5V7H12z"/>
@@ -117,7 +138,7 @@ view Sum(cents: Int) {
   </text>
 }
 
-view RibbonKey() {
+view RibbonKey(has_pinned: Bool) {
   <Key>
     <TariffKey charge={:demurrage} free_label="Free at the terminal"/>
     <TariffKey charge={:detention} free_label="Free outside"/>
@@ -128,6 +149,12 @@ view RibbonKey() {
       <path class="unloading-mark" transform="translate(23 6)" d={diamond}/>
     </KeyEntry>
     <KeyEntry label="Closed to trucks"><rect class="closed-day" width="30" height="12"/></KeyEntry>
+    if has_pinned {
+      <KeyEntry label="Pinned, from its own discharge: thin at the terminal, thick outside">
+        <rect class="pinned-inside" y="5" width="15" height="1.2"/>
+        <rect class="pinned-outside" x="15" y="5" width="15" height="3"/>
+      </KeyEntry>
+    }
   </Key>
 }
 

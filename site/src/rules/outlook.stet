@@ -40,6 +40,8 @@ pub proof fn the_three_plates_agree(plan: Plan) {
   }
 }
 
+pub fn totals(outcomes: [Outcome]) -> List<Cents> { outcomes.map(outcome => outcome.owed.total()) }
+
 // What the last day of a delay adds to the bill.
 pub fn rise_at(outcomes: [Outcome], delay: Int) -> Cents {
   outcomes[delay].owed.total() - outcomes[delay - 1].owed.total()

@@ -1,0 +1,2 @@
+section { color: var(--pinned); }
+strong { color: inherit; }

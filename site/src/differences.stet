@@ -1,0 +1,54 @@
+// Says in words what has changed between two plans.
+import ./rules/calendar { Calendar, Place, Weekday }
+import ./rules/plan { Plan }
+import ./rules/tariff { Tariff }
+import ./words { full_date, lateness, money }
+
+pub fn differences(from: Plan, to: Plan) -> List<Text> {
+  var changes = List<Text>()
+  before = settings(from)
+  for i, (name, now) in settings(to) {
+    was = before[i].1
+    if was != now { changes.push("{name} {was} → {now}") }
+  }
+
+  for place in Place.all {
+    changes += closure_changes(place, from.calendar, to.calendar)
+  }
+
+  changes
+}
+
+fn settings(plan: Plan) -> List<(Text, Text)> {
+  [
+    ("Ship due", full_date(plan.due)),
+    ("Ship", lateness(plan.delay)),
+    ("Containers", "{plan.boxes}"),
+    ("Trucks", "{plan.trucks}"),
+    ("Unloaded a day", "{plan.unloading}"),
+    ("Yard places", "{plan.yard_places}"),
+    ("Yard rate", money(plan.yard_rate)),
+    ("Round trip", money(plan.trip_rate)),
+    ("Free days at the terminal", "{plan.demurrage.free_days}"),
+    ("Demurrage", bands(plan.demurrage)),
+    ("Free days outside", "{plan.detention.free_days}"),
+    ("Detention", bands(plan.detention)),
+  ]
+}
+
+fn bands(tariff: Tariff) -> Text {
+  "{tariff.first_days} × {money(tariff.first_rate)}, "
+    + "{tariff.second_days} × {money(tariff.second_rate)}, then {money(tariff.last_rate)}"
+}
+
+fn closure_changes(place: Place, from: Calendar, to: Calendar) -> List<Text> {
+  (before, after) = (closed_days(from, place), closed_days(to, place))
+  closed = after.filter(day => not before.has(day)).map(day => "{place.title} closed on {day}")
+  opened = before.filter(day => not after.has(day)).map(day => "{place.title} reopened on {day}")
+  closed + opened
+}
+
+fn closed_days(calendar: Calendar, place: Place) -> List<Text> {
+  closures = calendar.closures(place)
+  closures.weekdays.map(day => "{day.title}s") + closures.dates.map(day => full_date(day))
+}

@@ -1,0 +1,40 @@
+import ./rules/plan { sample }
+
+test "a plan doesn't differ from itself" (plan: Plan) { expect differences(plan, plan).is_empty() }
+
+test "every setting that has changed is named" {
+  var plan = Plan {
+    ..sample,
+    due: sample.due + 1,
+    delay: 0,
+    boxes: 9,
+    trucks: 5,
+    unloading: 3,
+    yard_places: 1,
+    yard_rate: 1,
+    trip_rate: 2,
+  }
+
+  plan.demurrage.free_days = 7
+  plan.demurrage.first_days = 1
+  plan.detention.free_days = 6
+  plan.detention.last_rate = 200_00
+  plan.calendar.terminal.weekdays.push(:monday)
+  _ = plan.calendar.warehouse.dates.pop()
+  expect differences(sample, plan) == [
+    "Ship due Mon 8 Mar 2027 → Tue 9 Mar 2027",
+    "Ship 4 days late → on time",
+    "Containers 14 → 9",
+    "Trucks 2 → 5",
+    "Unloaded a day 2 → 3",
+    "Yard places 8 → 1",
+    "Yard rate $22.50 → $0.01",
+    "Round trip $110.00 → $0.02",
+    "Free days at the terminal 5 → 7",
+    "Demurrage 3 × $120.00, 4 × $192.50, then $275.00 → 1 × $120.00, 4 × $192.50, then $275.00",
+    "Free days outside 4 → 6",
+    "Detention 3 × $75.00, 4 × $125.00, then $180.00 → 3 × $75.00, 4 × $125.00, then $200.00",
+    "Terminal closed on Mondays",
+    "Warehouse reopened on Mon 29 Mar 2027",
+  ]
+}
