@@ -92,3 +92,8 @@ button:where(:not(th *, .plain, .toast *)) {
 .unloading-mark { fill: var(--ink); stroke: var(--plate); }
 .pinned-line { stroke: var(--pinned); stroke-width: 2.2; stroke-linecap: round; }
 .pinned-line.riser { stroke-width: 0.8; }
+
+table { white-space: nowrap; }
+.plate :is(th, td) { height: auto; padding: 0.25rem 0.5rem; }
+.plate thead th { border-bottom: 1px solid var(--ink); color: var(--ink); font-size: 0.9rem; font-style: italic; }
+tr:has([aria-pressed="true"]) { --row-background: var(--highlight); }

@@ -1,5 +1,6 @@
 import icons { Icon }
 import widgets/toasts
+import ./advice { Advice }
 import ./comparison { Comparison }
 import ./controls/controls { Particulars, Suppositions }
 import ./masthead { Masthead }
@@ -10,15 +11,20 @@ import ./plates/ribbons { Ribbons }
 import ./plates/scale { Columns, Timeline }
 import ./reckoning { Reckoning }
 import ./rules/bill { Bill }
+import ./rules/fleets { by_trucks }
 import ./rules/outlook { by_delay }
 import ./rules/plan { Plan, sample }
+import ./tables/trucks { TruckTable }
 
 var plan = sample
 var pinned: Plan? = none
 
 live bill = Bill(@plan)
 
-live outcomes = by_delay(@plan)
+// The fleets cover every delay and every number of trucks, so trying another needs no new sums.
+live terms = Plan { ..@plan, delay: 0, trucks: 1 }
+live fleets = by_trucks(@terms)
+live outcomes = @fleets[@plan.trucks - 1].outcomes
 
 live pinned_bill = @pinned.map(other => Bill(other))
 live pinned_outcomes = @pinned.map(other => by_delay(other)) else []
@@ -53,6 +59,7 @@ view Page() {
     <main>
       <Reckoning bill={@bill} pinned={@pinned_bill}/>
       <div class="notice">
+        <Advice plan={@plan} fleets={@fleets} on.book={@plan.trucks = value}/>
         <button id="pin" on.click={@pinned = @plan}>
           <Icon name={icons.pin}/>
           if @pinned is none { "Pin this plan" } else { "Pin this instead" }
@@ -75,6 +82,7 @@ view Page() {
           on.pick={@plan.delay = value}
         />
       </div>
+      <TruckTable plan={@plan} fleets={@fleets} on.book={@plan.trucks = value}/>
     </main>
     <toasts.ToastList/>
   </div>

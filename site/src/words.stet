@@ -22,6 +22,8 @@ pub fn date(day: Day) -> Text { "{weekday(day).short} {date_of(day).day} {month(
 
 pub fn full_date(day: Day) -> Text { "{date(day)} {date_of(day).year}" }
 
+pub fn truck_count(trucks: Int) -> Text { trucks.with_noun("truck", "trucks") }
+
 pub fn lateness(delay: Int) -> Text {
   if delay == 0 { "on time" } else { "{delay.with_noun("day", "days")} late" }
 }

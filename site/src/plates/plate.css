@@ -1,6 +1,7 @@
 .plate {
   min-width: 0;
   padding: 0.9rem 1.25rem 1rem;
+  --background: var(--plate);
   background: var(--plate);
   border: 2px solid var(--ink);
   outline: 1px solid var(--ink);

@@ -1,0 +1,40 @@
+// What a plan would cost with each number of trucks.
+import ./outlook { Outcome, by_delay, totals }
+import ./plan { Delay, Plan, Trucks, max_delay, max_trucks }
+import ./tariff { Cents }
+
+pub data Fleet { trucks: Trucks, outcomes: List<Outcome> } where outcomes.size == max_delay + 1
+
+pub fn Fleet.total(self, delay: Delay) -> Cents { @outcomes[delay].owed.total() }
+
+pub fn Fleet.worst(self) -> Cents { totals(@outcomes).max() else panic("a fleet has outcomes") }
+
+pub fn by_trucks(plan: Plan) -> List<Fleet> {
+  claim result.size == max_trucks
+  claim every i, fleet in result {
+    fleet.trucks == i + 1 and fleet.outcomes == by_delay(Plan { ..plan, trucks: fleet.trucks })
+  }
+
+  List.filled_by(max_trucks, i => Fleet {
+    trucks: i + 1,
+    outcomes: by_delay(Plan { ..plan, trucks: i + 1 }),
+  })
+}
+
+pub fn cheapest(fleets: [Fleet], delay: Delay) -> read Fleet {
+  require not fleets.is_empty()
+  claim fleets.has(result)
+  claim every other in fleets { result.total(delay) <= other.total(delay) }
+
+  // Nobody is told to book a truck that saves nothing.
+  claim every other in fleets {
+    other.trucks >= result.trucks or other.total(delay) > result.total(delay)
+  }
+
+  fleets.min_by(fleet => (fleet.total(delay), fleet.trucks)) else panic("there's a fleet")
+}
+
+// On how many of the possible delays no other fleet costs less than this one.
+pub fn wins(fleet: Fleet, fleets: [Fleet]) -> Int {
+  fleet.outcomes.count(it => fleet.total(it.delay) == cheapest(fleets, it.delay).total(it.delay))
+}
