@@ -3,3 +3,8 @@
 .total text { font-style: italic; }
 .total .sum { font-style: normal; font-weight: 700; }
 .pinned-inside, .pinned-outside { fill: var(--pinned); }
+
+.ribbon { cursor: pointer; }
+.band { fill: transparent; }
+.ribbon:hover .band { fill: color-mix(in srgb, var(--highlight) 45%, transparent); }
+.ribbon.chosen .band { fill: var(--highlight); }

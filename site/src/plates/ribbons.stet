@@ -1,6 +1,6 @@
 // Plate I has a ribbon for each container, from discharge to empty return.
 import ../rules/bill { Bill }
-import ../rules/charges { Charge, box_total }
+import ../rules/charges { Charge, box_total, trip_count }
 import ../rules/plan { Plan }
 import ../rules/schedule { Journey }
 import ../words { money }
@@ -8,72 +8,91 @@ import ./day_axis { ClosedDays, DayLabels }
 import ./plate { Key, KeyEntry, Plate }
 import ./scale { Columns, Timeline }
 import ./stretches { stretches }
+import ./working { caption }
 
 const header_height = 45
-const ribbons_height = 420
+const ribbons_height = 450
 const diamond = "M0 -5.5 L5 0 L0 5.5 L-5 0 Z"
 
 pub view Ribbons(bill: Bill, pinned: [Journey], timeline: Timeline) {
-  schedule = bill.schedule
-  rows = max(schedule.journeys.size, pinned.size)
-  row_height = (ribbons_height / rows).clamp(14, 44)
-  bottom = header_height + row_height * rows + 6
-  thickness = F64(row_height) * 0.56
+  var chosen: Int? = none
+
+  fn move_by(rows: Int) {
+    @chosen = ((@chosen else -1) + rows).clamp(0, bill.schedule.journeys.size - 1)
+  }
 
   <Plate id="ribbons" number="Plate I" title="The Passage of Each Container">
-    <div class="margins">
-      <svg
-        class="drawing"
-        height={bottom + 46}
-        role="img"
-        aria-label="A ribbon for each container, from discharge to empty return"
-      >
-        <DayLabels timeline={timeline} top={0} room={20}/>
-        <ClosedDays
-          timeline={timeline}
-          calendar={schedule.plan.calendar}
-          top={header_height}
-          bottom={bottom}
-        />
-        for column in 0..=timeline.columns.count {
-          if not timeline.columns.is_labeled(column, 64) { continue }
-          x = timeline.columns.left(column)
-          <line class="hairline" x1={x} x2={x} y1={header_height} y2={bottom}/>
-        }
-        <line class="rule" x2="100%" y1={header_height} y2={header_height}/>
-        for row in 0..rows {
-          <g
-            class="ribbon"
-            data-box={row + 1}
-            transform="translate(0 {header_height + 3 + row * row_height + row_height / 2})"
-          >
-            <text class="faded" x="-7" y="4" text-anchor="end">"{row + 1}"</text>
-            if schedule.journeys.get(row) is some(box) {
-              <Ribbon
-                plan={schedule.plan}
-                box={box}
-                columns={timeline.columns}
-                thickness={thickness}
-              />
-              <Sum cents={box_total(schedule.plan, box)}/>
-            }
-            if pinned.get(row) is some(box) {
-              <PinnedThread box={box} columns={timeline.columns} y={thickness * 0.6 + 1.0}/>
-            }
-          </g>
-        }
-        <line class="rule" x2="100%" y1={bottom} y2={bottom}/>
-        <g class="trips" transform="translate(0 {bottom + 12})">
-          <Trips bill={bill} columns={timeline.columns}/>
-        </g>
-        <g class="total" transform="translate(0 {bottom + 33})">
-          <text x="100%" y="4" text-anchor="end">"Boxes and truck trips"</text>
-          <Sum cents={bill.total()}/>
-        </g>
-      </svg>
+    <div
+      class="margins"
+      tabindex="0"
+      role="group"
+      aria-label="A ribbon for each container. The up and down keys read them out."
+      on.keydown.down.prevent={move_by(1)}
+      on.keydown.up.prevent={move_by(-1)}
+    >
+      <Drawing
+        bill={bill}
+        pinned={pinned}
+        timeline={timeline}
+        chosen={@chosen}
+        on.pick={@chosen = if @chosen == value { none } else { some(value) }}
+      />
     </div>
     <RibbonKey has_pinned={not pinned.is_empty()}/>
+    <p class="caption" aria-live="polite">{caption(bill.schedule, @chosen)}</p>
   </Plate>
+}
+
+view Drawing(bill: Bill, pinned: [Journey], timeline: Timeline, chosen: Int?, on.pick: Int) {
+  (plan, journeys, columns) = (bill.schedule.plan, bill.schedule.journeys, timeline.columns)
+  rows = max(journeys.size, pinned.size)
+  height = (ribbons_height / rows).clamp(16, 44)
+  thickness = F64(height) * 0.56
+  bottom = header_height + height * rows + 6
+
+  <svg class="drawing" height={bottom + 46} aria-hidden="true">
+    <DayLabels timeline={timeline} top={0} room={20}/>
+    <ClosedDays timeline={timeline} calendar={plan.calendar} top={header_height} bottom={bottom}/>
+    <Ruling columns={columns} bottom={bottom}/>
+    for row in 0..rows {
+      <g
+        class="ribbon"
+        class.chosen={chosen == row}
+        data-box={row + 1}
+        transform="translate(0 {header_height + 3 + row * height + height / 2})"
+        on.click={on.pick(row)}
+      >
+        <rect class="band" width="100%" y={-height / 2} height={height}/>
+        <text class="faded" x="-7" y="4" text-anchor="end">"{row + 1}"</text>
+        if journeys.get(row) is some(box) {
+          <Ribbon plan={plan} box={box} columns={columns} thickness={thickness}/>
+          <Sum cents={box_total(plan, box)}/>
+        }
+        if pinned.get(row) is some(box) {
+          <PinnedThread box={box} columns={columns} y={thickness * 0.6 + 1.0}/>
+        }
+      </g>
+    }
+    <g class="trips" transform="translate(0 {bottom + 12})">
+      <Trips bill={bill} columns={columns}/>
+    </g>
+    <g class="total" transform="translate(0 {bottom + 33})">
+      <text x="100%" y="4" text-anchor="end">
+        "Boxes and {trip_count(bill.schedule)} truck trips"
+      </text>
+      <Sum cents={bill.total()}/>
+    </g>
+  </svg>
+}
+
+view Ruling(columns: Columns, bottom: Int) {
+  for column in 0..=columns.count {
+    if not columns.is_labeled(column, 64) { continue }
+    x = columns.left(column)
+    <line class="hairline" x1={x} x2={x} y1={header_height} y2={bottom}/>
+  }
+  <line class="rule" x2="100%" y1={header_height} y2={header_height}/>
+  <line class="rule" x2="100%" y1={bottom} y2={bottom}/>
 }
 
 view Ribbon(plan: Plan, box: Journey, columns: Columns, thickness: F64) {

@@ -9,7 +9,7 @@ test "each ribbon has its box's charges, and with the trips they make the total"
   expect tab.texts(css(".ribbon .sum")) == List.filled_by(14, box => pairs[box / 2])
   expect tab.texts(css(".trip-count")).join("") == "22222222"
   expect text_of(tab, "#ribbons .trips .sum") == "$1,760.00"
-  expect text_of(tab, "#ribbons .total .sum") == "$5,075.00"
+  expect text_of(tab, "#ribbons .total text") == "Boxes and 16 truck trips | $5,075.00"
 }
 
 test "the calendar runs from discharge to the last return, and shades the closed days" {
@@ -40,4 +40,38 @@ test "a box that's collected early waits in the yard, and runs into detention" {
   expect tab.attribute(css("[data-box='14'] .unloaded"), "x") == "87.500%"
   expect text_of(tab, "[data-box='14'] .sum") == "$485.00"
   expect tab.texts(css(".trip-count")).join("") == "55422222"
+}
+
+test "a touched ribbon shows its working, for as long as its box is in the plan" {
+  tab = open_tab("/")
+  enter(tab, "Trucks", "3")
+  tab.click(css("[data-box='14']"))
+  expect text_of(tab, "#ribbons .caption")
+    == "Box 14 costs $480.00. Terminal: 5 days free, 2 at $120.00. "
+      + "Outside: 4 days free, 2 at $75.00. Yard: 4 nights at $22.50."
+  enter(tab, "Containers", "13")
+  expect tab.has_text(css("#ribbons .caption"), "Touch a ribbon")
+}
+
+test "the arrow keys move from ribbon to ribbon" {
+  tab = open_tab("/")
+  tab.press_in(css("#ribbons [tabindex]"), "down")
+  tab.press("up")
+  expect tab.has_text(css("#ribbons .caption"), "Box 1 costs $0.00.")
+  tab.press("down")
+  expect tab.has_text(css("#ribbons .caption"), "Box 2 costs $0.00.")
+}
+
+test "the caption says when the free days end, and how many boxes overstay" {
+  tab = open_tab("/")
+  enter(tab, "Trucks", "3")
+  expect tab.has_text(
+    css("#ribbons .caption"),
+    "The terminal’s free days end on Tue 16 Mar. Of 14 boxes, 5 will overstay there and 5 outside.",
+  )
+  enter(tab, "Free days at the terminal", "0")
+  expect tab.has_text(
+    css("#ribbons .caption"),
+    "The terminal gives no free days. Of 14 boxes, 14 will overstay there and 5 outside.",
+  )
 }
