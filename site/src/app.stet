@@ -14,6 +14,7 @@ import ./rules/bill { Bill }
 import ./rules/fleets { by_trucks }
 import ./rules/outlook { by_delay }
 import ./rules/plan { Plan, sample }
+import ./tables/timetable { Timetable }
 import ./tables/trucks { TruckTable }
 
 var plan = sample
@@ -83,6 +84,7 @@ view Page() {
         />
       </div>
       <TruckTable plan={@plan} fleets={@fleets} on.book={@plan.trucks = value}/>
+      <Timetable schedule={@bill.schedule}/>
     </main>
     <toasts.ToastList/>
   </div>

@@ -1,0 +1,68 @@
+// Table II has each box's dates, for the haulier and the warehouse.
+import fields
+import extra/data_table { column }
+import ../plates/plate { Plate }
+import ../rules/charges { box_total, for_box }
+import ../rules/schedule { Schedule }
+import ../words { date, money }
+
+data Row {
+  box: Int,
+  collected: Int,
+  unloaded: Int,
+  returned: Int,
+  demurrage: Int,
+  detention: Int,
+  storage: Int,
+  total: Int,
+}
+
+Row is fields.Fields
+
+fn row_for(schedule: Schedule, index: Int) -> Row {
+  (plan, box) = (schedule.plan, schedule.journeys[index])
+  Row {
+    box: index + 1,
+    collected: box.collected,
+    unloaded: box.unloaded,
+    returned: box.returned,
+    demurrage: for_box(plan, box, :demurrage),
+    detention: for_box(plan, box, :detention),
+    storage: for_box(plan, box, :storage),
+    total: box_total(plan, box),
+  }
+}
+
+fn cell_text(row: Row, field: Str) -> Text {
+  match field {
+    "box" => "{row.box}"
+    "collected" => date(row.collected)
+    "unloaded" => date(row.unloaded)
+    "returned" => date(row.returned)
+    "demurrage" => money(row.demurrage)
+    "detention" => money(row.detention)
+    "storage" => money(row.storage)
+    else => money(row.total)
+  }
+}
+
+pub view Timetable(schedule: Schedule) {
+  live columns = [
+    column("box", "Box"),
+    column("collected", "Collected"),
+    column("unloaded", "Unloaded"),
+    column("returned", "Returned"),
+    column("demurrage", "Demurrage"),
+    column("detention", "Detention"),
+    column("storage", "Yard"),
+    column("total", "Box’s total"),
+  ]
+  live rows = List.filled_by(schedule.journeys.size, index => row_for(schedule, index))
+  live table = data_table.table(@rows, row => "{row.box}", @columns, is_paged: false)
+
+  <Plate id="timetable" number="Table II" title="The Timetable">
+    <data_table.Table table={@table} label="Each box’s dates and charges" cards={false}>
+      view cell(row, field) { {cell_text(row, field)} }
+    </data_table.Table>
+  </Plate>
+}

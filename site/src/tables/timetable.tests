@@ -1,0 +1,19 @@
+import test_tabs { css, open_tab }
+import ../reading { enter, text_of }
+
+with test_tabs
+
+test "the timetable has each box's dates and charges" {
+  tab = open_tab("/")
+  enter(tab, "Trucks", "3")
+  cells = tab.texts(css("#timetable tbody tr:not([aria-hidden]) > *"))
+  expect cells.size == 14 * 8
+  expect cells[80..88].join(" | ")
+    == "11 | Wed 17 Mar | Fri 19 Mar | Mon 22 Mar | $120.00 | $150.00 | $45.00 | $315.00"
+}
+
+test "the largest batch is listed in full" {
+  tab = open_tab("/")
+  enter(tab, "Containers", "40")
+  expect tab.count(css("#timetable tbody tr:not([aria-hidden])")) == 40
+}
