@@ -25,6 +25,7 @@
   --popover: var(--plate);
   --foreground: var(--ink);
   --muted: #e9ddbf;
+  --destructive: var(--demurrage);
   --primary-text: var(--detention);
   --muted-foreground: var(--faded-ink);
   --border: var(--rule);

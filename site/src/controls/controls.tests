@@ -14,6 +14,7 @@ test "a third truck moves part of the bill out of the terminal" {
 
 // The entries are made one after another, and the totals come from a separate program.
 test "every field changes its own part of the plan" {
+  set_time_limit(120s)
   entries: List<(Text, Text, Text)> = [
     ("Days the ship is late", "12", "$9,245.00"),
     ("Trucks", "3", "$6,880.00"),

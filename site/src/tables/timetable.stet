@@ -1,8 +1,9 @@
 // Table II has each box's dates, for the haulier and the warehouse.
 import fields
-import extra/data_table { column }
+import extra/data_table { Query, column }
 import ../plates/plate { Plate }
 import ../rules/charges { box_total, for_box }
+import ../rules/plan { max_boxes }
 import ../rules/schedule { Schedule }
 import ../words { date, money }
 
@@ -47,6 +48,9 @@ fn cell_text(row: Row, field: Str) -> Text {
 }
 
 pub view Timetable(schedule: Schedule) {
+  // Every batch fits on one page.
+  var query = Query { page_size: max_boxes }
+
   live columns = [
     column("box", "Box"),
     column("collected", "Collected"),
@@ -58,7 +62,8 @@ pub view Timetable(schedule: Schedule) {
     column("total", "Box’s total"),
   ]
   live rows = List.filled_by(schedule.journeys.size, index => row_for(schedule, index))
-  live table = data_table.table(@rows, row => "{row.box}", @columns, is_paged: false)
+  live table =
+    data_table.table(@rows, row => "{row.box}", @columns, @query, on.query: @query = value)
 
   <Plate id="timetable" number="Table II" title="The Timetable">
     <data_table.Table table={@table} label="Each box’s dates and charges" cards={false}>
