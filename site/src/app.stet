@@ -1,4 +1,5 @@
 import icons { Icon }
+import storage
 import widgets/toasts
 import ./advice { Advice }
 import ./comparison { Comparison }
@@ -17,8 +18,18 @@ import ./rules/plan { Plan, sample }
 import ./tables/timetable { Timetable }
 import ./tables/trucks { TruckTable }
 
-var plan = sample
-var pinned: Plan? = none
+live saved_plan = storage.slot("plan", sample)
+live saved_pin = storage.slot<Plan?>("pinned", none)
+
+// Each tab tries a plan of its own, and a new tab starts from the one that was changed last.
+var plan = @saved_plan.value
+live pinned = @saved_pin.value
+
+task save_plan {
+  restart on @plan
+
+  if @plan != @saved_plan.value { @saved_plan.set(@plan) }
+}
 
 live bill = Bill(@plan)
 
@@ -38,12 +49,12 @@ live timeline = Timeline {
 
 fn swap() {
   other = @pinned else return
-  @pinned = @plan
+  @saved_pin.set(@plan)
   @plan = other
 }
 
 fn unpin() {
-  @pinned = none
+  @saved_pin.set(none)
   Window.focus("pin")
 }
 
@@ -61,7 +72,7 @@ view Page() {
       <Reckoning bill={@bill} pinned={@pinned_bill}/>
       <div class="notice">
         <Advice plan={@plan} fleets={@fleets} on.book={@plan.trucks = value}/>
-        <button id="pin" on.click={@pinned = @plan}>
+        <button id="pin" on.click={@saved_pin.set(@plan)}>
           <Icon name={icons.pin}/>
           if @pinned is none { "Pin this plan" } else { "Pin this instead" }
         </button>

@@ -1,5 +1,5 @@
 // The controls for a plan, with those that are tried most often first.
-import ../rules/plan { Plan, max_boxes, max_delay, max_trucks, max_unloading }
+import ../rules/plan { Plan, max_boxes, max_delay, max_trucks, max_unloading, sample }
 import ../words { date }
 import ./closed_days { ClosedDayFields }
 import ./fields { DateField, Group, Line, RateField, Stepper }
@@ -66,6 +66,20 @@ pub view Particulars(edit plan: Plan) {
   </Group>
   <ClosedDayFields place={:warehouse} calendar={edit @plan.calendar}/>
   <ClosedDayFields place={:terminal} calendar={edit @plan.calendar}/>
+  <StartOver plan={edit @plan}/>
+}
+
+view StartOver(edit plan: Plan) {
+  var replaced: Plan? = none
+
+  <div class="row">
+    <button disabled={@plan == sample} on.click={@replaced = replace(edit @plan, sample)}>
+      "Back to the sample"
+    </button>
+    if @plan == sample and @replaced is not none {
+      <button on.click={@plan = @replaced.take() else sample}>"Undo"</button>
+    }
+  </div>
 }
 
 fn arrival_note(plan: Plan) -> Text {

@@ -1,4 +1,5 @@
 // Everything that the forwarder can adjust.
+import json { Json }
 import ./calendar { Calendar, Closures, Day, PlanDay, day_of }
 import ./tariff { Rate, Tariff }
 
@@ -26,6 +27,8 @@ pub data Plan {
   detention: Tariff,
   calendar: Calendar,
 }
+
+pub Plan is Json
 
 pub fn Plan.arrival(self) -> Day { @due + @delay }
 

@@ -1,0 +1,80 @@
+import json
+import test_tabs { css, open_tab }
+import ./reading { enter, plate_totals, total_of }
+
+with test_tabs
+
+test "the plan and the pin outlast a reload" {
+  tab = open_tab("/")
+  tab.click("Pin this plan")
+  tab.click("Use 3 trucks")
+  tab.reload()
+  expect total_of(tab) == "$4,210.00" and tab.has_text(css("#comparison"), "Pinned at $5,075.00.")
+  tab.click("Unpin")
+  tab.reload()
+  expect tab.count(css("#comparison")) == 0
+}
+
+test "two tabs share the pin, and each keeps the plan that it's trying" {
+  (first, second) = (open_tab("/"), open_tab("/"))
+  enter(first, "Trucks", "3")
+  enter(second, "Trucks", "4")
+  first.click("Pin this plan")
+  expect total_of(first) == "$4,210.00"
+  expect second.has_text(css("#comparison"), "Pinned at $4,210.00. This plan costs $220.00 more.")
+}
+
+test "a saved plan that's damaged or impossible gives way to the sample" {
+  saved = json.encode(Plan { ..sample, delay: 0 })
+  whole_week = `["monday","tuesday","wednesday","thursday","friday","sunday"]`
+  tab = open_tab("/")
+  tab.store(
+    :local,
+    "plan",
+    each(
+      saved.replace(",", ""),
+      saved.replace(`"trucks":2`, `"trucks":0`),
+      saved.replace(`["sunday"]`, whole_week),
+    ),
+  )
+  tab.reload()
+  expect total_of(tab) == "$5,075.00"
+  tab.store(:local, "plan", saved)
+  tab.reload()
+  expect total_of(tab) == "$3,585.00"
+}
+
+test "the page works when nothing can be saved" {
+  tab = open_tab("/")
+  tab.set_storage_full(true)
+  tab.click("Pin this plan")
+  tab.click("Use 3 trucks")
+  expect tab.has_text(css("#comparison"), "Pinned at $5,075.00. This plan costs $865.00 less.")
+}
+
+test "going back to the sample can be undone" {
+  tab = open_tab("/")
+  expect tab.is_disabled("Back to the sample")
+  tab.click("Use 3 trucks")
+  tab.click("Back to the sample")
+  expect total_of(tab) == "$5,075.00"
+  tab.click("Undo")
+  expect total_of(tab) == "$4,210.00"
+}
+
+test "the offer to undo ends with the next change, which it would otherwise lose" {
+  tab = open_tab("/")
+  tab.type("Ship due", "2027-05-03")
+  tab.click("Back to the sample")
+  expect tab.value("Ship due") == "2027-03-08" and tab.is_visible("Undo")
+  tab.click("Trucks: one more")
+  expect not tab.is_visible("Undo")
+}
+
+test "the plates still agree after random use" {
+  set_time_limit(120s)
+  tab = open_tab("/")
+  tab.run_random_steps(40)
+  tab.press_in("Day of the bill", "end")
+  expect plate_totals(tab) == List.filled(3, total_of(tab))
+}
