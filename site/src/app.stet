@@ -5,6 +5,7 @@ import ./advice { Advice }
 import ./comparison { Comparison }
 import ./controls/controls { Particulars, Suppositions }
 import ./masthead { Masthead }
+import ./notes { Notes }
 import ./plates/delays { Delays }
 import ./plates/inks { Inks }
 import ./plates/mounting { Mounting }
@@ -96,6 +97,7 @@ view Page() {
       </div>
       <TruckTable plan={@plan} fleets={@fleets} on.book={@plan.trucks = value}/>
       <Timetable schedule={@bill.schedule}/>
+      <Notes/>
     </main>
     <toasts.ToastList/>
   </div>
