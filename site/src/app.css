@@ -23,11 +23,29 @@ main { display: flex; flex-direction: column; gap: 0.7rem; padding: 0.8rem 1.1re
 .plates { display: grid; grid-template-columns: minmax(0, 1fr); gap: 0.7rem; }
 
 @media (min-width: 76rem) {
-  .plates { grid-template-columns: repeat(2, minmax(0, 1fr)); }
+  .plates { grid-template-columns: repeat(2, minmax(0, 1fr)); grid-template-rows: auto 1fr; }
   .plates :global(#ribbons) { grid-row: span 2; }
 }
 
-@media (max-width: 56rem) {
+.appendix { display: flex; flex-direction: column; gap: 0.7rem; }
+.running-total { display: none; }
+
+/* In one column, the plates come before the finer controls, which carry the total with them. */
+@media (max-width: 56rem), print {
   .almanac { display: flex; flex-direction: column; gap: 0.7rem; padding: 0.8rem 0.6rem 0; }
   .margin, main { display: contents; }
+  .particulars { order: 1; }
+  .appendix { order: 2; }
+
+  .running-total {
+    display: block;
+    position: sticky;
+    top: 0;
+    z-index: 1;
+    margin: 0 0 0.6rem;
+    padding: 0.4rem;
+    background: var(--ink);
+    color: var(--plate);
+    text-align: center;
+  }
 }

@@ -18,6 +18,7 @@ import ./rules/outlook { by_delay }
 import ./rules/plan { Plan, sample }
 import ./tables/timetable { Timetable }
 import ./tables/trucks { TruckTable }
+import ./words { money }
 
 live saved_plan = storage.slot("plan", sample)
 live saved_pin = storage.slot<Plan?>("pinned", none)
@@ -64,8 +65,11 @@ view Page() {
     <Inks/>
     <div class="margin">
       <Masthead boxes={@plan.boxes}/>
-      <div class="suppositions"><Suppositions plan={edit @plan}/></div>
+      <Suppositions plan={edit @plan}/>
       <div class="particulars">
+        <p class="running-total" aria-hidden="true">
+          "This plan costs " <b>{money(@bill.total())}</b>
+        </p>
         <Particulars plan={edit @plan}/>
       </div>
     </div>
@@ -95,9 +99,11 @@ view Page() {
           on.pick={@plan.delay = value}
         />
       </div>
-      <TruckTable plan={@plan} fleets={@fleets} on.book={@plan.trucks = value}/>
-      <Timetable schedule={@bill.schedule}/>
-      <Notes/>
+      <div class="appendix">
+        <TruckTable plan={@plan} fleets={@fleets} on.book={@plan.trucks = value}/>
+        <Timetable schedule={@bill.schedule}/>
+        <Notes/>
+      </div>
     </main>
     <toasts.ToastList/>
   </div>

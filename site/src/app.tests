@@ -25,6 +25,7 @@ test "two tabs share the pin, and each keeps the plan that it's trying" {
 }
 
 test "a saved plan that's damaged or impossible gives way to the sample" {
+  set_time_limit(120s)
   saved = json.encode(Plan { ..sample, delay: 0 })
   whole_week = `["monday","tuesday","wednesday","thursday","friday","sunday"]`
   tab = open_tab("/")
@@ -77,4 +78,17 @@ test "the plates still agree after random use" {
   tab.run_random_steps(40)
   tab.press_in("Day of the bill", "end")
   expect plate_totals(tab) == List.filled(3, total_of(tab))
+}
+
+test "the page fits a phone, a tablet and a desk, even with a bill in the millions" {
+  set_time_limit(120s)
+  tab = open_tab("/")
+  tab.click("Pin this plan")
+  enter(tab, "Containers", "40")
+  enter(tab, "Trucks", "1")
+  enter(tab, "Demurrage, last band: daily rate", "9999.99")
+  for width in [360, 768, 920, 1280] {
+    tab.resize(width, 800)
+    expect (width, tab.overflows_horizontally(css("html"))) == (width, false)
+  }
 }

@@ -1,3 +1,5 @@
+section { container-type: inline-size; }
+
 dl { display: grid; grid-template-columns: 1.2fr repeat(4, 1fr); gap: 0.6rem 0; margin: 0; }
 dt { display: flex; align-items: center; gap: 0.4rem; color: var(--ink); }
 dd { margin: 0; line-height: 1.2; }
@@ -8,7 +10,7 @@ dd { margin: 0; line-height: 1.2; }
 .change { color: var(--pinned); font-size: 0.82rem; font-weight: 700; }
 .gloss { color: var(--faded-ink); font-size: 0.82rem; font-style: italic; }
 
-@media (max-width: 44rem) {
+@container (max-width: 50rem) {
   dl { grid-template-columns: 1fr 1fr; }
   .total { grid-column: 1 / -1; text-align: center; }
   .total dt { justify-content: center; }

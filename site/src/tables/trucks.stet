@@ -39,12 +39,12 @@ fn row_for(fleet: Fleet, fleets: [Fleet], delay: Int) -> Row {
 pub view TruckTable(plan: Plan, fleets: [Fleet], on.book: Int) {
   live columns = [
     column("trucks", "Trucks"),
+    column("total", "Total", numeric: true),
     column("bar", "Where the bill falls", sortable: false, has_data: false),
     column("demurrage", "Demurrage", numeric: true),
     column("detention", "Detention", numeric: true),
     column("storage", "Yard", numeric: true),
     column("haulage", "Haulage", numeric: true),
-    column("total", "Total", numeric: true),
     column("worst", "At worst", numeric: true),
     column("wins", "Cheapest on", numeric: true),
   ]

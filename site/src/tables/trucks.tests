@@ -3,8 +3,8 @@ import ../reading { extent_of, text_of, total_of }
 
 test "the table prices each number of trucks, and a row can be tried" with test_tabs {
   tab = open_tab("/")
-  expect text_of(tab, "#trucks tbody tr:nth-child(4) > :nth-child(n + 3)")
-    == "$240.00 | $1,050.00 | $720.00 | $2,420.00 | $4,430.00 | $7,590.00 | 3 days"
+  expect text_of(tab, "#trucks tbody tr:nth-child(4) > :not(:has(.bar))")
+    == "4 trucks | $4,430.00 | $240.00 | $1,050.00 | $720.00 | $2,420.00 | $7,590.00 | 3 days"
   expect text_of(tab, "#trucks .best") == "$4,210.00"
   expect extent_of(tab, "#trucks tbody tr:nth-child(4) .detention", 100) == "1.1 to 6.0"
   tab.click("8 trucks")
