@@ -24,8 +24,6 @@
   --card: var(--plate);
   --popover: var(--plate);
   --foreground: var(--ink);
-  --muted: #e9ddbf;
-  --destructive: var(--demurrage);
   --primary-text: var(--detention);
   --muted-foreground: var(--faded-ink);
   --border: var(--rule);
@@ -96,5 +94,14 @@ button:where(:not(th *, .plain, .toast *)) {
 
 table { white-space: nowrap; }
 .plate :is(th, td) { height: auto; padding: 0.25rem 0.5rem; }
-.plate thead th { border-bottom: 1px solid var(--ink); color: var(--ink); font-size: 0.9rem; font-style: italic; }
-tr:has([aria-pressed="true"]) { --row-background: var(--highlight); }
+
+.plate thead th {
+  background: var(--plate);
+  border-bottom: 1px solid var(--ink);
+  color: var(--ink);
+  font-size: 0.9rem;
+  font-style: italic;
+}
+
+.plate tr { --row-background: var(--plate); }
+.plate tr:has([aria-pressed="true"]) { --row-background: var(--highlight); }

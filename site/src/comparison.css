@@ -1,2 +1,1 @@
-section { color: var(--pinned); }
-strong { color: inherit; }
+strong { color: var(--pinned); }

@@ -7,7 +7,8 @@ dd { margin: 0; line-height: 1.2; }
 .part { padding-left: 0.8rem; border-left: 1px solid var(--rule); }
 .figure { font-size: 1.25rem; }
 .total .figure { padding-right: 0.8rem; font-size: 2.2rem; font-weight: 700; line-height: 1.1; }
-.change { color: var(--pinned); font-size: 0.82rem; font-weight: 700; }
+.change { font-size: 0.82rem; font-weight: 700; }
+.change::after { content: " vs. pinned"; color: var(--pinned); font-style: italic; font-weight: 400; }
 .gloss { color: var(--faded-ink); font-size: 0.82rem; font-style: italic; }
 
 @container (max-width: 50rem) {

@@ -27,9 +27,7 @@ pub view Reckoning(bill: Bill, pinned: Bill?) {
           </dt>
           <dd class="figure">{money(bill.owed.get(charge))}</dd>
           if pinned is some(other) and other.owed.get(charge) != bill.owed.get(charge) {
-            <dd class="change" title="Against the pinned plan">
-              {signed_money(bill.owed.get(charge) - other.owed.get(charge))}
-            </dd>
+            <dd class="change">{signed_money(bill.owed.get(charge) - other.owed.get(charge))}</dd>
           } else {
             <dd class="gloss">{gloss(charge)}</dd>
           }

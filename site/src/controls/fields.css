@@ -17,7 +17,7 @@ fieldset {
 legend { float: none; width: auto; margin: 0 auto; padding: 0 0.6rem; }
 
 fieldset :global(.line) { display: flex; align-items: baseline; gap: 0.3rem; }
-.stepper { display: flex; align-items: baseline; }
+.stepper { display: flex; }
 .stepper button { width: var(--field-height); padding: 0; }
 .stepper input { border-inline: 0; }
 .money { display: flex; align-items: baseline; gap: 0.2rem; }

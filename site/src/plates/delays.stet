@@ -12,6 +12,7 @@ const columns = Columns { count: max_delay + 1 }
 
 pub view Delays(plan: Plan, outcomes: [Outcome], pinned: [Outcome], on.pick: Int) {
   chosen = outcomes[plan.delay]
+  jump = steepest_jump(outcomes)
   scale = MoneyScale((totals(outcomes) + totals(pinned)).max() else 0)
 
   <Plate id="delays" number="Plate III" title="The Price of a Late Ship">
@@ -42,18 +43,22 @@ pub view Delays(plan: Plan, outcomes: [Outcome], pinned: [Outcome], on.pick: Int
           </g>
         }
         <PinnedSteps totals={totals(pinned)} columns={columns} scale={scale}/>
-        if steepest_jump(outcomes) is some(delay) {
+        if jump is some(delay) {
           <Jump outcomes={outcomes} delay={delay} scale={scale}/>
         }
         <Reading columns={columns} column={plan.delay} scale={scale} cents={chosen.owed.total()}/>
       </svg>
     </ColumnPicker>
     <Key>
-      <KeyEntry label="Share of free days lost">
+      <KeyEntry label="Free days lost">
         <rect class="inked demurrage free" x="20" width="10" height="12"/>
         <rect class="lost" x="20" width="10" height="5"/>
       </KeyEntry>
-      <KeyEntry label="Steepest jump"><path class="arrow" d="M26 12V0m-3 5l3-5l3 5"/></KeyEntry>
+      if jump is some(delay) {
+        <KeyEntry label="Steepest jump: +{money(rise_at(outcomes, delay))}">
+          <path class="arrow" d="M26 12V0m-3 5l3-5l3 5"/>
+        </KeyEntry>
+      }
       if not pinned.is_empty() {
         <KeyEntry label="Pinned"><path class="pinned-line" d="M10 6h20"/></KeyEntry>
       }
@@ -87,13 +92,6 @@ view Jump(outcomes: [Outcome], delay: Int, scale: MoneyScale) {
 
   <svg class="jump" x={columns.middle(delay - 1)}>
     <path class="arrow" d="M0 {from}V{to}m-3 5l3-5l3 5"/>
-    <text
-      x={if delay < 7 { -4 } else { 4 }}
-      y={max(to - 5.0, F64(plot_top + 6))}
-      text-anchor={if delay < 7 { "start" } else { "end" }}
-    >
-      "+{money(rise_at(outcomes, delay))}"
-    </text>
   </svg>
 }
 

@@ -1,7 +1,6 @@
 .plate {
   min-width: 0;
   padding: 0.9rem 1.25rem 1rem;
-  --background: var(--plate);
   background: var(--plate);
   border: 2px solid var(--ink);
   outline: 1px solid var(--ink);
@@ -16,7 +15,7 @@ h2 span { margin-right: 0.3rem; font-style: normal; }
   display: flex;
   flex-wrap: wrap;
   justify-content: center;
-  gap: 0.1rem 1rem;
+  gap: 0.1rem 0.6rem;
   margin: 0.3rem 0 0;
   padding: 0;
   font-size: 0.82rem;

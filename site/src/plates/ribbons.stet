@@ -57,6 +57,7 @@ view Drawing(bill: Bill, pinned: [Journey], timeline: Timeline, chosen: Int?, on
     for row in 0..rows {
       <g
         class="ribbon"
+        role="presentation"
         class.chosen={chosen == row}
         data-box={row + 1}
         transform="translate(0 {header_height + 3 + row * height + height / 2})"
