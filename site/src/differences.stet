@@ -1,5 +1,5 @@
 // Says in words what has changed between two plans.
-import ./rules/calendar { Calendar, Place, Weekday }
+import ./rules/calendar { Calendar, Place }
 import ./rules/plan { Plan }
 import ./rules/tariff { Tariff }
 import ./words { full_date, lateness, money }

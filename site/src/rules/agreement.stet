@@ -1,6 +1,6 @@
 // The proof that a bill is the same whether it's added up by box or by day.
 import ./calendar { Day }
-import ./charges { Charge, box_total, for_batch, for_box, for_box_on, for_day }
+import ./charges { Charge, for_batch, for_box, for_box_on, for_day }
 import ./plan { Plan }
 import ./schedule { Journey, Schedule }
 
@@ -49,13 +49,4 @@ pub proof fn days_agree_with_boxes(schedule: Schedule, charge: Charge) {
       day => for_day(schedule, charge, day),
     )
   }
-}
-
-pub proof fn ribbons_add_up(plan: Plan, boxes: [Journey]) {
-  claim boxes.sum(box => box_total(plan, box))
-    == boxes.sum(box => for_box(plan, box, :demurrage))
-      + boxes.sum(box => for_box(plan, box, :detention))
-      + boxes.sum(box => for_box(plan, box, :storage))
-
-  if boxes.size > 0 { ribbons_add_up(plan, boxes[..boxes.size - 1]) }
 }

@@ -1,8 +1,8 @@
 // The figures that the plates show for one plan.
-import ./agreement { days_agree_with_boxes, ribbons_add_up }
+import ./agreement { days_agree_with_boxes }
 import ./charges { Charge, box_total, for_batch, for_day }
 import ./plan { Plan }
-import ./schedule { Journey, Schedule }
+import ./schedule { Schedule }
 import ./tariff { Cents }
 
 pub data Amounts {
@@ -51,7 +51,6 @@ pub fn Bill.new(plan: Plan) -> Bill {
   claim identical(result.schedule, Schedule(plan)) and result.owed == owed_for(Schedule(plan))
 
   schedule = Schedule(plan)
-  proof ribbons_add_up(plan, schedule.journeys)
   Bill { owed: owed_for(schedule), running: running_totals(schedule), schedule }
 }
 

@@ -110,7 +110,5 @@ pub fn Schedule.boxes_in_yard(self, day: Day) -> Int { @journeys.count(box => bo
 pub fn Schedule.trips(self, day: Day) -> Int {
   claim result <= @plan.trucks
 
-  prove @journeys.count(box => box.collected == day) <= @plan.trucks
-  prove @journeys.count(box => box.returned == day) <= @plan.trucks
   max(@collections(day), @returns(day))
 }

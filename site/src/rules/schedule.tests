@@ -1,4 +1,4 @@
-import ./calendar { Calendar, Closures, Weekday, date_of }
+import ./calendar { date_of }
 import ./plan { sample }
 import ./trials { Trial }
 

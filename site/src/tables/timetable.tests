@@ -1,5 +1,5 @@
 import test_tabs { css, open_tab }
-import ../reading { enter, text_of }
+import ../reading { enter }
 
 with test_tabs
 
