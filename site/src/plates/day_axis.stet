@@ -1,5 +1,5 @@
 // The calendar that the first two plates are drawn on.
-import ../rules/calendar { Calendar, Day, date_of, weekday }
+import ../rules/calendar { Calendar, date_of, weekday }
 import ../words
 import ./scale { Timeline }
 
@@ -13,16 +13,9 @@ pub view ClosedDays(timeline: Timeline, calendar: Calendar, top: Int, bottom: In
         width={timeline.columns.span(1.0)}
         y={top}
         height={bottom - top}
-      >
-        <title>"{words.date(day)}: {who_is_closed(calendar, day)} closed"</title>
-      </rect>
+      />
     }
   }
-}
-
-fn who_is_closed(calendar: Calendar, day: Day) -> Text {
-  if calendar.terminal.is_open(day) { return "warehouse" }
-  if calendar.warehouse.is_open(day) { "terminal" } else { "terminal and warehouse" }
 }
 
 const phone_room = 14

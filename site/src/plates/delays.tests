@@ -69,3 +69,18 @@ test "a finger picks a day by a tap or a slide, but not by scrolling past" {
   expect tab.value("Days the ship is late") == "15"
   tab.finger_up()
 }
+
+test "each point is over the weekday on which the ship would arrive" {
+  tab = open_tab("/")
+  tab.type("Ship due", "2027-03-10")
+  expect tab.texts(css("#delays .initial")).join("") == "WTFSSMT".repeat(4) + "W"
+}
+
+test "a plan that costs nothing is still drawn, with no jump" {
+  tab = open_tab("/")
+  enter(tab, "Containers", "1")
+  enter(tab, "Free days outside", "9")
+  enter(tab, "A truck’s round trip", "0")
+  expect plate_totals(tab) == List.filled(3, "$0.00")
+  expect tab.count(css("#delays .point")) == 29 and tab.count(css(".jump")) == 0
+}

@@ -1,5 +1,6 @@
 // Plate II shows what's owed by the end of each day.
 import ../rules/bill { Bill }
+import ../rules/calendar { Calendar, Day, Place }
 import ../words { date, money }
 import ./column_picker { ColumnPicker }
 import ./day_axis { ClosedDays, DayLabels }
@@ -83,4 +84,10 @@ fn day_account(bill: Bill, column: Int) -> Text {
   "{date(day)} adds {money(added_on(bill, column))}, with {schedule.collections(day)} collected, "
     + "{schedule.unloadings(day)} unloaded, {schedule.returns(day)} returned "
     + "and {schedule.boxes_in_yard(day)} left full in the yard."
+    + closing_note(schedule.plan.calendar, day)
+}
+
+fn closing_note(calendar: Calendar, day: Day) -> Text {
+  closed = Place.all.filter(place => not calendar.closures(place).is_open(day))
+  closed.map(place => " {place.title} closed.").join("")
 }

@@ -1,5 +1,5 @@
 import test_tabs { css, open_tab }
-import ../reading { dollars_at, enter, extent_of, text_of }
+import ../reading { dollars_at, enter, extent_of, number_of, text_of }
 
 with test_tabs
 
@@ -22,6 +22,15 @@ test "a column stacks the four charges" {
   expect dollars_at(tab, "[data-day='11'] .storage", "y", 5000.0) == "2695.00"
   expect dollars_at(tab, "[data-day='11'] .detention", "y", 5000.0) == "3370.00"
   expect dollars_at(tab, "[data-day='11'] .demurrage", "y", 5000.0) == "4210.00"
+
+  // Each layer ends where the one below it begins.
+  for (upper, lower) in [
+    ("demurrage", "detention"), ("detention", "storage"), ("storage", "haulage"),
+  ] {
+    layer = "[data-day='11'] .{upper}"
+    foot = number_of(tab, layer, "y") + number_of(tab, layer, "height")
+    expect foot.to_fixed(2) == number_of(tab, "[data-day='11'] .{lower}", "y").to_fixed(2)
+  }
 }
 
 test "a chosen day tells what it adds, until the plan changes" {
@@ -33,7 +42,20 @@ test "a chosen day tells what it adds, until the plan changes" {
   tab.press("right")
   expect tab.has_text(css("#mounting .caption"), "Sat 13 Mar adds $22.50, with 0 collected")
   expect text_of(tab, "#mounting .reading") == "$375.00"
+  tab.press("end")
+  expect text_of(tab, "#mounting .caption")
+    == "Tue 23 Mar adds $370.00, with 0 collected, 0 unloaded, 2 returned and 0 left full in the yard."
   enter(tab, "Trucks", "2")
   expect text_of(tab, "#mounting .reading") == "$5,075.00"
   expect tab.has_text(css("#mounting .caption"), "The bill stops on Tue 23 Mar")
+}
+
+test "a closed day says which places are closed" {
+  tab = open_tab("/")
+  tab.click("Terminal closed on Mondays")
+  tab.press_in("Day of the bill", "home")
+  for note in ["Warehouse closed.", "Terminal closed. Warehouse closed.", "Terminal closed."] {
+    tab.press("right")
+    expect text_of(tab, "#mounting .caption").ends_with("in the yard. {note}")
+  }
 }

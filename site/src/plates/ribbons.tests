@@ -15,6 +15,7 @@ test "each ribbon has its box's charges, and with the trips they make the total"
 test "the calendar runs from discharge to the last return, and shades the closed days" {
   tab = open_tab("/")
   expect tab.texts(css("#ribbons .date")).join(" ") == "12 13 14 15 16 17 18 19 20 21 22 23"
+  expect tab.texts(css("#ribbons .day-label .faded")).join("") == "FSSMTWTFSSMT"
   expect tab.count(css("#ribbons .drawing .closed-day")) == 4
   expect extent_of(tab, "#ribbons .drawing .closed-day:first-of-type", 12) == "1.0 to 2.0"
   expect extent_of(tab, "#ribbons .drawing .closed-day:last-of-type", 12) == "9.0 to 10.0"
@@ -74,4 +75,10 @@ test "the caption says when the free days end, and how many boxes overstay" {
     css("#ribbons .caption"),
     "The terminal gives no free days. Of 14 boxes, 14 will overstay there and 5 outside.",
   )
+}
+
+test "a day is shaded when either place is closed" {
+  tab = open_tab("/")
+  tab.click("Terminal closed on Thursdays")
+  expect extent_of(tab, "#ribbons .drawing .closed-day:nth-of-type(3)", 13) == "6.0 to 7.0"
 }
