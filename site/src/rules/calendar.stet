@@ -62,7 +62,7 @@ fn share_a_weekday(terminal: Closures, warehouse: Closures) -> Bool {
   Weekday.all.any(day => not terminal.weekdays.has(day) and not warehouse.weekdays.has(day))
 }
 
-pub fn Calendar.closures(self, place: Place) -> Closures {
+pub fn Calendar.closures(self, place: Place) -> read Closures {
   if place == :terminal { @terminal } else { @warehouse }
 }
 
