@@ -19,6 +19,8 @@ pub table Weekday | title: Str  | short: Str | initial: Str {
 }
 
 pub fn weekday(day: Day) -> Weekday {
+  claim Int(result) + 1 == date_of(day).weekday()
+
   Weekday.all[(day + 3).floor_mod(7)]  // Day 0 was a Thursday.
 }
 
@@ -33,19 +35,37 @@ pub fn date_of(day: Day) -> time.Date { time.Date.from_day_number(day) }
 pub data Closures { weekdays: List<Weekday> = [], dates: List<PlanDay> = [] }
 
 pub fn Closures.is_open(self, day: Day) -> Bool {
+  // The other claims about closed days ask this function, so here is what it has to answer.
+  spec is_weekday_closed = any closed in @weekdays { closed == weekday(day) }
+  spec is_date_closed = any closed in @dates { closed == day }
+  claim result == not (is_weekday_closed or is_date_closed)
+
   not @weekdays.has(weekday(day)) and not @dates.any(date => date == day)
 }
 
 pub fn Closures.with_weekday_toggled(self, day: Weekday) -> Closures {
+  claim result.weekdays.has(day) != @weekdays.has(day)
+  claim every other: Weekday {
+    other == day or result.weekdays.has(other) == @weekdays.has(other)
+  }
+
+  claim result.dates == @dates
+
   weekdays = Weekday.all.filter(other => @weekdays.has(other) != (other == day))
   Closures { ..self, weekdays }
 }
 
 pub fn Closures.without_date(self, day: PlanDay) -> Closures {
+  claim every date: PlanDay { result.dates.has(date) == (@dates.has(date) and date != day) }
+  claim result.weekdays == @weekdays
+
   Closures { ..self, dates: @dates.filter(other => other != day) }
 }
 
 pub fn Closures.with_date(self, day: PlanDay) -> Closures {
+  claim every date: PlanDay { result.dates.has(date) == (@dates.has(date) or date == day) }
+  claim result.weekdays == @weekdays
+
   Closures { ..self, dates: (@without_date(day).dates + [day]).sorted() }
 }
 
@@ -63,11 +83,23 @@ fn share_a_weekday(terminal: Closures, warehouse: Closures) -> Bool {
 }
 
 pub fn Calendar.closures(self, place: Place) -> read Closures {
+  claim if place == :terminal { result == @terminal }
+  claim if place == :warehouse { result == @warehouse }
+
   if place == :terminal { @terminal } else { @warehouse }
 }
 
 // Returns none if the trucks would be left with no weekday.
 pub fn Calendar.with_closures(self, place: Place, closures: Closures) -> Calendar? {
+  spec other = if place == :terminal { Place.warehouse } else { Place.terminal }
+  claim (result is none) == every day: Weekday {
+    closures.weekdays.has(day) or @closures(other).weekdays.has(day)
+  }
+
+  claim if result is some(changed) {
+    changed.closures(place) == closures and changed.closures(other) == @closures(other)
+  }
+
   terminal = if place == :terminal { closures } else { @terminal }
   warehouse = if place == :warehouse { closures } else { @warehouse }
   if not share_a_weekday(terminal, warehouse) { return none }

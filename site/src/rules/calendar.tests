@@ -22,5 +22,11 @@ test "each kind of work waits for the places that it needs" {
   expect easter().first_day_for(:hauling, march(26)) == march(30)
 }
 
+test "every date of a long shutdown is closed, in whatever order they're listed" {
+  dates = List.filled_by(20, i => PlanDay(march(1 + i * 7 % 20)))
+  calendar = Calendar { terminal: Closures { dates }, warehouse: Closures {} }
+  expect calendar.first_day_for(:discharging, march(1)) == march(21)
+}
+
 expect days(3, 5) == [3, 4, 5]
 expect days(3, 2).is_empty()
