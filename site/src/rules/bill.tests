@@ -1,3 +1,5 @@
+import ./charges { for_box }
+import ./model { Ledger }
 import ./plan { sample }
 import ./trials { Trial }
 
@@ -20,4 +22,16 @@ test "collecting early moves the bill from the terminal to the yard" {
 test "any plan gets a bill" (trial: Trial) {
   bill = Bill(trial.plan())
   expect bill.running.last() == bill.owed
+}
+
+test "each box and each day costs what the plain model charges" (trial: Trial) {
+  plan = trial.plan()
+  (bill, ledger) = (Bill(plan), Ledger(plan))
+  expect bill.owed == ledger.owed() and bill.total() == ledger.total()
+  expect bill.running == ledger.entries.map(entry => entry.owed)
+  for i, box in bill.schedule.journeys {
+    expect for_box(plan, box, :demurrage) == ledger.boxes[i].demurrage
+    expect for_box(plan, box, :detention) == ledger.boxes[i].detention
+    expect for_box(plan, box, :storage) == ledger.boxes[i].storage
+  }
 }

@@ -1,5 +1,7 @@
 import ./calendar { Calendar, Closures }
+import ./model { at_every_delay }
 import ./plan { sample }
+import ./trials { Trial }
 
 test "the bill climbs as the weekend takes more of the free days" {
   week = by_delay(sample)[..8]
@@ -17,4 +19,20 @@ test "the steepest jump is the first delay that leaves boxes on the quay over Ea
 test "where nothing ever closes, there's no jump" {
   calendar = Calendar { terminal: Closures {}, warehouse: Closures {} }
   expect steepest_jump(by_delay(Plan { ..sample, calendar })) is none
+}
+
+test "a free day is lost whichever place is closed, and only once if both are" {
+  // The free days are Friday to Tuesday. The warehouse is closed on Saturday, and both on Sunday.
+  var plan = sample
+  expect lost_free_days(plan) == 2
+  plan.calendar.terminal.weekdays.push(:tuesday)
+  expect lost_free_days(plan) == 3
+  plan.calendar.terminal.weekdays.push(:wednesday)
+  expect lost_free_days(plan) == 3
+}
+
+test "each delay has the plain model's bill and lost days" (trial: Trial) {
+  plan = trial.plan()
+  expect by_delay(plan).map(outcome => (outcome.owed, outcome.lost_days))
+    == at_every_delay(plan).map(ledger => (ledger.owed(), ledger.lost_days))
 }

@@ -1,4 +1,5 @@
 import ./calendar { date_of }
+import ./model { Ledger }
 import ./plan { sample }
 import ./trials { Trial }
 
@@ -29,31 +30,9 @@ test "a ship that comes on Good Friday is discharged on Saturday, and its box wa
   expect dates(plan) == ["30 30 31"]
 }
 
-// Lives through the days one at a time, and moves all that it can on each. The real schedule goes
-// box by box instead, so the two share no reasoning.
-fn day_by_day(plan: Plan) -> List<(Day, Day, Day)> {
-  var collected = List<Day>(), unloaded = List<Day>(), returned = List<Day>()
-  var day = plan.due + plan.delay
-  while returned.size < plan.boxes {
-    is_working = plan.calendar.warehouse.is_open(day)
-    if is_working and plan.calendar.terminal.is_open(day) {
-      returned.grow_by(min(plan.trucks, unloaded.size - returned.size), day)
-      room = plan.yard_places + plan.unloading - (collected.size - unloaded.size)
-      collected.grow_by(min(min(plan.trucks, room), plan.boxes - collected.size), day)
-    }
-
-    if is_working {
-      unloaded.grow_by(min(plan.unloading, collected.size - unloaded.size), day)
-    }
-
-    day += 1
-  }
-
-  List.filled_by(plan.boxes, i => (collected[i], unloaded[i], returned[i]))
-}
-
 test "every box moves as early as it can" (trial: Trial) {
-  plan = trial.plan()
-  moves = Schedule(plan).journeys.map(box => (box.collected, box.unloaded, box.returned))
-  expect moves == day_by_day(plan)
+  (journeys, ledger) = (Schedule(trial.plan()).journeys, Ledger(trial.plan()))
+  expect journeys.all(box => box.discharged == ledger.discharged)
+  expect journeys.map(box => (Int(box.collected), Int(box.unloaded), Int(box.returned)))
+    == ledger.boxes.map(box => (box.collected, box.unloaded, box.returned))
 }
