@@ -1,52 +1,57 @@
-// The proof that a bill is the same whether it's added up by box or by day.
+// The proof that a bill comes to what's owed, whether it's added up by box or by day.
 import ./calendar { Day }
 import ./charges { Charge, for_batch, for_box, for_box_on, for_day }
+import ./owing { batch_owes, box_owes, price_of_stay, trips_needed }
 import ./plan { Plan }
 import ./schedule { Journey, Schedule }
+import ./tariff { Stay, Tariff }
 
-// What a box has run up by the end of the day `last`.
-spec fn owed_by(plan: Plan, box: Journey, charge: Charge, last: Day) -> Int {
-  match charge {
-    :demurrage => plan.demurrage.charge(min(last, box.collected) - box.discharged + 1)
-    :detention => plan.detention.charge(max(min(last, box.returned) - box.collected + 1, 0))
-    :storage => plan.yard_rate * max(min(last + 1, box.unloaded) - box.collected, 0)
-    :haulage => 0
-  }
+pub proof fn bands_add_up(tariff: Tariff, stay: Stay) {
+  decreases stay
+  claim tariff.charge(stay) == price_of_stay(tariff, stay)
+
+  if stay > 0 { bands_add_up(tariff, stay - 1) }
 }
 
-proof fn one_box_agrees(plan: Plan, box: Journey, charge: Charge, last: Day) {
-  require 0 <= box.discharged - 1 <= last
-  decreases last
-  claim range_list(box.discharged, last + 1).sum(day => for_box_on(plan, box, charge, day))
-    == owed_by(plan, box, charge, last)
+pub proof fn boxes_add_up(schedule: Schedule, charge: Charge) {
+  claim for_batch(schedule, charge) == batch_owes(schedule, charge, schedule.last_day)
 
-  if last >= box.discharged { one_box_agrees(plan, box, charge, last - 1) }
-}
-
-pub proof fn days_agree_with_boxes(schedule: Schedule, charge: Charge) {
-  claim schedule.days().sum(day => for_day(schedule, charge, day)) == for_batch(schedule, charge)
-
-  plan = schedule.plan
+  (plan, boxes) = (schedule.plan, schedule.journeys)
   if charge == :haulage {
-    sum_scaled(
-      schedule.days(),
-      plan.trip_rate,
-      day => schedule.trips(day),
-      day => for_day(schedule, charge, day),
-    )
+    sum_same(schedule.days(), day => schedule.trips(day), day => trips_needed(boxes, day))
   } else {
-    prove every box in schedule.journeys {
-      for_box(plan, box, charge) == schedule.days().sum(day => for_box_on(plan, box, charge, day))
-    } by {
-      one_box_agrees(plan, box, charge, schedule.last_day)
-    }
-
-    sum_by_rows_or_columns(
-      schedule.journeys,
-      schedule.days(),
-      (box, day) => for_box_on(plan, box, charge, day),
+    sum_same(
+      boxes,
       box => for_box(plan, box, charge),
-      day => for_day(schedule, charge, day),
+      box => box_owes(plan, box, charge, schedule.last_day),
     )
   }
+}
+
+pub proof fn nothing_is_owed_before_discharge(schedule: Schedule, charge: Charge) {
+  claim batch_owes(schedule, charge, schedule.first_day - 1) == 0
+}
+
+proof fn a_day_adds_to_a_box(plan: Plan, box: Journey, charge: Charge, day: Day) {
+  claim box_owes(plan, box, charge, day)
+    == box_owes(plan, box, charge, day - 1) + for_box_on(plan, box, charge, day)
+}
+
+proof fn a_day_adds_to_boxes(plan: Plan, boxes: [Journey], charge: Charge, day: Day) {
+  claim boxes.sum(box => box_owes(plan, box, charge, day))
+    == boxes.sum(box => box_owes(plan, box, charge, day - 1))
+      + boxes.sum(box => for_box_on(plan, box, charge, day))
+
+  if boxes.last() is some(last) {
+    a_day_adds_to_boxes(plan, boxes[..boxes.size - 1], charge, day)
+    a_day_adds_to_a_box(plan, last, charge, day)
+  }
+}
+
+pub proof fn a_day_adds_to_the_batch(schedule: Schedule, charge: Charge, day: Day) {
+  require day >= schedule.first_day
+  claim batch_owes(schedule, charge, day)
+    == batch_owes(schedule, charge, day - 1) + for_day(schedule, charge, day)
+
+  a_day_adds_to_boxes(schedule.plan, schedule.journeys, charge, day)
 }

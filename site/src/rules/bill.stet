@@ -1,6 +1,7 @@
 // The figures that the plates show for one plan.
-import ./agreement { days_agree_with_boxes }
+import ./agreement { a_day_adds_to_the_batch, boxes_add_up, nothing_is_owed_before_discharge }
 import ./charges { Charge, box_total, for_batch, for_day }
+import ./owing { batch_owes }
 import ./plan { Plan }
 import ./schedule { Schedule }
 import ./tariff { Cents }
@@ -32,7 +33,25 @@ pub fn Amounts.get(self, charge: Charge) -> Cents {
 
 pub fn Amounts.total(self) -> Cents { @demurrage + @detention + @storage + @haulage }
 
-pub fn owed_for(schedule: Schedule) -> Amounts { amounts(charge => for_batch(schedule, charge)) }
+spec fn is_owed_by(owed: Amounts, schedule: Schedule, day: Int) -> Bool {
+  owed.demurrage == batch_owes(schedule, :demurrage, day)
+    and owed.detention == batch_owes(schedule, :detention, day)
+    and owed.storage == batch_owes(schedule, :storage, day)
+    and owed.haulage == batch_owes(schedule, :haulage, day)
+}
+
+pub fn owed_for(schedule: Schedule) -> Amounts {
+  claim is_owed_by(result, schedule, schedule.last_day)
+
+  owed = amounts(charge => for_batch(schedule, charge))
+  prove every charge: Charge {
+    owed.get(charge) == batch_owes(schedule, charge, schedule.last_day)
+  } by {
+    boxes_add_up(schedule, charge)
+  }
+
+  owed
+}
 
 pub type Bill {
   pub readonly schedule: Schedule,
@@ -44,6 +63,8 @@ pub type Bill {
     == @owed.total()
   claim @running.last() == @owed
   claim @running.size == @schedule.last_day - @schedule.first_day + 1
+  // Each day's figure is what's owed by the end of that day.
+  claim every i, owed in @running { is_owed_by(owed, @schedule, @schedule.first_day + i) }
   // The bill never falls from one day to the next.
   claim every i in 1..@running.size { @running[i - 1].total() <= @running[i].total() }
 
@@ -57,23 +78,26 @@ pub fn Bill.new(plan: Plan) -> Bill {
 fn running_totals(schedule: Schedule) -> List<Amounts> {
   claim result.last() == owed_for(schedule)
   claim result.size == schedule.last_day - schedule.first_day + 1
+  claim every i, owed in result { is_owed_by(owed, schedule, schedule.first_day + i) }
   claim every i in 1..result.size { result[i - 1].total() <= result[i].total() }
 
-  days = schedule.days()
-  var running = List<Amounts>(), so_far = Amounts {}
-  for at, day in days {
-    invariant every charge: Charge {
-      so_far.get(charge) == days[..at].sum(done => for_day(schedule, charge, done))
-    }
-
-    invariant at == 0 or running.last() == so_far
-
-    so_far = amounts(charge => so_far.get(charge) + for_day(schedule, charge, day))
-    running.push(so_far)
+  prove every charge: Charge { batch_owes(schedule, charge, schedule.first_day - 1) == 0 } by {
+    nothing_is_owed_before_discharge(schedule, charge)
   }
 
-  prove every charge: Charge { so_far.get(charge) == for_batch(schedule, charge) } by {
-    days_agree_with_boxes(schedule, charge)
+  var running = List<Amounts>(), so_far = Amounts {}
+  for at, day in schedule.days() {
+    invariant is_owed_by(so_far, schedule, schedule.first_day + at - 1)
+    invariant at == 0 or running.last() == so_far
+    invariant running.size == at
+    invariant every i, owed in running { is_owed_by(owed, schedule, schedule.first_day + i) }
+
+    so_far = amounts(charge => so_far.get(charge) + for_day(schedule, charge, day))
+    prove every charge: Charge { so_far.get(charge) == batch_owes(schedule, charge, day) } by {
+      a_day_adds_to_the_batch(schedule, charge, day)
+    }
+
+    running.push(so_far)
   }
 
   running

@@ -1,6 +1,8 @@
 // What a schedule costs. Each charge is worked out in two ways, box by box and day by day, and
-// agreement.stet proves that they come to the same.
+// agreement.stet proves that both come to what's owed.
+import ./agreement { bands_add_up }
 import ./calendar { Day }
+import ./owing { box_owes }
 import ./plan { Plan }
 import ./schedule { Journey, Schedule }
 import ./tariff { Cents, Tariff }
@@ -18,6 +20,10 @@ pub fn outside_days(box: Journey) -> Int { box.returned - box.collected + 1 }
 pub fn yard_nights(box: Journey) -> Int { box.unloaded - box.collected }
 
 pub fn for_box(plan: Plan, box: Journey, charge: Charge) -> Cents {
+  claim result == box_owes(plan, box, charge, box.returned)
+
+  proof bands_add_up(plan.demurrage, terminal_days(box))
+  proof bands_add_up(plan.detention, outside_days(box))
   match charge {
     :demurrage => plan.demurrage.charge(terminal_days(box))
     :detention => plan.detention.charge(outside_days(box))
