@@ -7,7 +7,12 @@ pub data Fleet { trucks: Trucks, outcomes: List<Outcome> } where outcomes.size =
 
 pub fn Fleet.total(self, delay: Delay) -> Cents { @outcomes[delay].owed.total() }
 
-pub fn Fleet.worst(self) -> Cents { totals(@outcomes).max() else panic("a fleet has outcomes") }
+pub fn Fleet.worst(self) -> Cents {
+  claim every outcome in @outcomes { outcome.owed.total() <= result }
+  claim any outcome in @outcomes { outcome.owed.total() == result }
+
+  totals(@outcomes).max() else panic("a fleet has outcomes")
+}
 
 pub fn by_trucks(plan: Plan) -> List<Fleet> {
   claim result.size == max_trucks
@@ -36,5 +41,10 @@ pub fn cheapest(fleets: [Fleet], delay: Delay) -> read Fleet {
 
 // On how many of the possible delays no other fleet costs less than this one.
 pub fn wins(fleet: Fleet, fleets: [Fleet]) -> Int {
+  claim not fleets.has(fleet)
+    or result == fleet.outcomes.count(it => every other in fleets {
+      fleet.total(it.delay) <= other.total(it.delay)
+    })
+
   fleet.outcomes.count(it => fleet.total(it.delay) == cheapest(fleets, it.delay).total(it.delay))
 }

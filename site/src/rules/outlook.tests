@@ -36,3 +36,10 @@ test "each delay has the plain model's bill and lost days" (trial: Trial) {
   expect by_delay(plan).map(outcome => (outcome.owed, outcome.lost_days))
     == at_every_delay(plan).map(ledger => (ledger.owed(), ledger.lost_days))
 }
+
+test "of two jumps that are as steep, the first is marked" {
+  // Far from Easter, every week is like the one before.
+  outcomes = by_delay(Plan { ..sample, due: sample.due + 70 })
+  expect steepest_jump(outcomes) == 4
+  expect [4, 5, 11].map(delay => rise_at(outcomes, delay)) == [770_00, 770_00, 770_00]
+}

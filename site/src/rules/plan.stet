@@ -33,7 +33,12 @@ pub Plan is Json
 pub fn Plan.arrival(self) -> Day { @due + @delay }
 
 // A ship that finds the terminal closed waits for it to open.
-pub fn Plan.discharge_day(self) -> Day { @calendar.first_day_for(:discharging, @arrival()) }
+pub fn Plan.discharge_day(self) -> Day {
+  claim result >= @due + @delay and @calendar.terminal.is_open(result)
+  claim every day in @due + @delay..result { not @calendar.terminal.is_open(day) }
+
+  @calendar.first_day_for(:discharging, @arrival())
+}
 
 const good_friday: PlanDay = day_of(2027, 3, 26)
 const easter_monday: PlanDay = day_of(2027, 3, 29)
