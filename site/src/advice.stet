@@ -1,11 +1,11 @@
 // The forwarder's answer: how many trucks to book.
-import ./rules/fleets { Fleet, cheapest, wins }
+import ./rules/fleets { Fleet, cheapest, in_use, wins }
 import ./rules/plan { Plan }
 import ./words { lateness, money, truck_count }
 
 pub view Advice(plan: Plan, fleets: [Fleet], on.book: Int) {
   best = cheapest(fleets, plan.delay)
-  saving = fleets[plan.trucks - 1].total(plan.delay) - best.total(plan.delay)
+  saving = in_use(fleets, plan).total(plan.delay) - best.total(plan.delay)
 
   <p id="advice">
     <strong>"Book {truck_count(best.trucks)}. "</strong>

@@ -13,7 +13,7 @@ import ./plates/ribbons { Ribbons }
 import ./plates/scale { Columns, Timeline }
 import ./reckoning { Reckoning }
 import ./rules/bill { Bill }
-import ./rules/fleets { by_trucks }
+import ./rules/fleets { by_trucks, in_use, terms_of }
 import ./rules/outlook { by_delay }
 import ./rules/plan { Plan, sample }
 import ./tables/timetable { Timetable }
@@ -35,13 +35,21 @@ task save_plan {
 
 live bill = Bill(@plan)
 
-// The fleets cover every delay and every number of trucks, so trying another needs no new sums.
-live terms = Plan { ..@plan, delay: 0, trucks: 1 }
+live terms = terms_of(@plan)
 live fleets = by_trucks(@terms)
-live outcomes = @fleets[@plan.trucks - 1].outcomes
+live outcomes = in_use(@fleets, @plan).outcomes
 
 live pinned_bill = @pinned.map(other => Bill(other))
 live pinned_outcomes = @pinned.map(other => by_delay(other)) else []
+
+// The proofs stop at the rules. Every page test checks, after each event, that they get the right
+// plan.
+tested claim @bill.schedule.plan == @plan and @outcomes[@plan.delay].owed == @bill.owed
+tested claim Plan { ..@terms, delay: @plan.delay, trucks: @plan.trucks } == @plan
+
+tested claim if @pinned_bill is some(other) {
+  @pinned == other.schedule.plan and @pinned_outcomes[other.schedule.plan.delay].owed == other.owed
+}
 
 // The first two plates are wide enough for whichever plan lasts longer.
 live timeline = Timeline {

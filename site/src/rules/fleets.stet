@@ -1,4 +1,5 @@
 // What a plan would cost with each number of trucks.
+import ./bill { Bill }
 import ./outlook { Outcome, by_delay, totals }
 import ./plan { Delay, Plan, Trucks, max_delay, max_trucks }
 import ./tariff { Cents }
@@ -24,6 +25,29 @@ pub fn by_trucks(plan: Plan) -> List<Fleet> {
     trucks: i + 1,
     outcomes: by_delay(Plan { ..plan, trucks: i + 1 }),
   })
+}
+
+// The fleets cover every delay and every number of trucks, so they depend only on the rest of a
+// plan. The page works them out from that, and trying another delay or truck needs no new sums.
+pub fn terms_of(plan: Plan) -> Plan { Plan { ..plan, delay: 0, trucks: 1 } }
+
+pub fn in_use(fleets: [Fleet], plan: Plan) -> read Fleet { fleets[plan.trucks - 1] }
+
+pub proof fn the_terms_give_the_same_fleets(plan: Plan, trucks: Trucks) {
+  claim if by_trucks(terms_of(plan)) returns fleets {
+    if by_delay(Plan { ..plan, trucks }) returns outcomes {
+      fleets[trucks - 1].outcomes == outcomes
+    }
+  }
+}
+
+// Plates I and II show the bill. Plate III, the advice and Table I show the fleets.
+pub proof fn the_fleets_agree_with_the_bill(plan: Plan) {
+  claim if Bill(plan) returns bill {
+    if by_trucks(terms_of(plan)) returns fleets {
+      in_use(fleets, plan).outcomes[plan.delay].owed == bill.owed
+    }
+  }
 }
 
 pub fn cheapest(fleets: [Fleet], delay: Delay) -> read Fleet {
