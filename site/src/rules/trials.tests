@@ -1,6 +1,8 @@
 // Generated plans for the tests.
-import ./calendar { PlanDay }
+import random
+import ./calendar { Calendar, Closures, PlanDay, Weekday, day_of }
 import ./plan { Plan }
+import ./tariff { Tariff }
 
 type Offset = Int where 0 <= it <= 60
 
@@ -14,4 +16,73 @@ pub fn Trial.plan(self) -> Plan {
     days => PlanDay.of(@base.due + days)
   )
   plan
+}
+
+// A page test can only afford a few plans, and generated ones lean toward zeros. These are spread
+// evenly, with bands that are short enough for a box to reach them all.
+pub fn random_plan(seed: Int) -> Plan {
+  var rng = random.new(seed)
+  due = day_of(2000, 1, 1) + rng.below(36_000)
+  shared = Weekday.all[rng.below(7)]
+  Plan {
+    due,
+    delay: rng.below(29),
+    boxes: 1 + rng.below(40),
+    trucks: 1 + rng.below(8),
+    trip_rate: rng.below(500_00),
+    unloading: 1 + rng.below(6),
+    yard_places: rng.below(20),
+    yard_rate: rng.below(100_00),
+    demurrage: random_tariff(edit rng),
+    detention: random_tariff(edit rng),
+    calendar: Calendar {
+      terminal: random_closures(edit rng, due, shared),
+      warehouse: random_closures(edit rng, due, shared),
+    },
+  }
+}
+
+fn random_tariff(edit rng: random.Rng) -> Tariff {
+  Tariff {
+    free_days: rng.below(8),
+    first_days: 1 + rng.below(4),
+    first_rate: rng.below(500_00),
+    second_days: 1 + rng.below(4),
+    second_rate: rng.below(500_00),
+    last_rate: rng.below(500_00),
+  }
+}
+
+fn random_closures(edit rng: random.Rng, due: Int, open_on: Weekday) -> Closures {
+  var closures = Closures {}
+  for day in Weekday.all {
+    if day != open_on and rng.below(5) == 0 { closures.weekdays.push(day) }
+  }
+
+  for day in due..due + 60 {
+    if rng.below(8) == 0 { closures.dates.push(day) }
+  }
+
+  closures
+}
+
+// The longest and dearest that the fields allow, short of closing dates one by one. It runs on
+// into 2100.
+pub fn extreme_plan() -> Plan {
+  rate = 9_999_99
+  tariff = Tariff { free_days: 0, first_days: 30, first_rate: rate, second_days: 30, second_rate: rate, last_rate: rate }
+  closures = Closures { weekdays: Weekday.all.filter(day => day != :wednesday) }
+  Plan {
+    due: day_of(2099, 12, 31),
+    delay: 28,
+    boxes: 40,
+    trucks: 8,
+    trip_rate: rate,
+    unloading: 1,
+    yard_places: 40,
+    yard_rate: rate,
+    demurrage: tariff,
+    detention: tariff,
+    calendar: Calendar { terminal: closures, warehouse: closures },
+  }
 }
