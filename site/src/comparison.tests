@@ -1,5 +1,9 @@
-import test_tabs { css, open_tab }
+import test_tabs { BrowserTab, css, open_tab }
+import ./figures { dollars, expect_figures, heights, open_plan, winter }
 import ./reading { dollars_at, enter, extent_of, plate_totals, text_of, total_of }
+import ./rules/model { Ledger, at_every_delay, sum_of }
+import ./rules/plan { Plan, sample }
+import ./rules/trials { random_plan }
 
 with test_tabs
 
@@ -49,4 +53,63 @@ test "a second pin replaces the first, and unpinning clears the plates" {
   tab.click("Unpin")
   expect tab.count(css("#comparison, [data-pinned], .pinned-inside, .change")) == 0
   expect total_of(tab) == "$4,210.00" and tab.is_focused("Pin this plan")
+}
+
+// Checks that the notice and all three plates have the plain model's figures for the pinned plan.
+fn expect_pinned(tab: BrowserTab, pinned: Plan) {
+  ledger = Ledger(pinned)
+  expect text_of(tab, "#comparison strong") == "Pinned at {dollars(ledger.total())}."
+
+  columns = max(tab.count(css("#mounting [data-day]")), ledger.entries.size)
+  expect tab.count(css(".ribbon .pinned-inside")) == pinned.boxes
+  for i, box in ledger.boxes {
+    (out, back) = (box.collected - ledger.discharged, box.returned - ledger.discharged)
+    expect extent_of(tab, "[data-box='{i + 1}'] .pinned-inside", columns) == "0.0 to {out}.5"
+    expect extent_of(tab, "[data-box='{i + 1}'] .pinned-outside", columns)
+      == "{out}.5 to {back + 1}.0"
+  }
+
+  expect pinned_line(tab, "#mounting") == ledger.entries.map(entry => sum_of(entry.owed))
+  expect pinned_line(tab, "#delays") == at_every_delay(pinned).map(other => other.total())
+}
+
+fn pinned_line(tab: BrowserTab, plate: Str) -> List<Int> {
+  steps = tab.count(css("{plate} [data-pinned]"))
+  heights(tab, plate, "y1", steps, step => "[data-pinned='{step}']")
+}
+
+test "a pinned plan takes nothing from the plan in hand, even when every setting changes" {
+  set_time_limit(120s)
+  tab = open_plan(winter)
+  tab.click("Pin this plan")
+  tab.click("Back to the sample")
+  expect_pinned(tab, winter)
+  tab.reload()
+  expect_pinned(tab, winter)
+  tab.click("Swap the two")
+  expect_pinned(tab, sample)
+  tab.click("Unpin")
+  expect_figures(tab, winter)
+}
+
+test "any plan can be pinned beside any other" {
+  set_time_limit(120s)
+  seed = each(0..8)
+  (plan, pinned) = (random_plan(100 + seed), random_plan(200 + seed))
+  tab = open_plan(plan, pinned: pinned)
+  expect_pinned(tab, pinned)
+  expect plate_totals(tab) == List.filled(3, dollars(Ledger(plan).total()))
+}
+
+test "the pin stays as it was while two tabs take turns to change their plans" {
+  set_time_limit(120s)
+  (first, second) = (open_tab("/"), open_tab("/"))
+  first.click("Pin this plan")
+  second.click("Use 3 trucks")
+  first.click("Warehouse closed on Saturdays")
+  second.press_in("Days of delay", "end")
+  first.click("8 trucks")
+  enter(second, "A truck’s round trip", "1")
+  expect_pinned(first, sample)
+  expect_pinned(second, sample)
 }
