@@ -41,6 +41,48 @@ pub type Schedule {
   claim every day: Day {
     @journeys.count(box => box.is_in_yard(day)) <= @plan.yard_places
   }
+  // Boxes go in turn, and none waits for a day on which it could have moved.
+  claim every day in @plan.due + @plan.delay..@first_day {
+    not @plan.calendar.terminal.is_open(day)
+  }
+  claim every later in 0..@journeys.size {
+    every earlier in 0..later { follows(@journeys[later], @journeys[earlier]) }
+  }
+  claim every box in @journeys {
+    every day in box.discharged..box.collected { cannot_collect(@plan, @journeys, day) }
+  }
+  claim every box in @journeys {
+    every day in box.collected..box.unloaded { cannot_unload(@plan, @journeys, day) }
+  }
+  claim every box in @journeys {
+    every day in box.unloaded + 1..box.returned { cannot_return(@plan, @journeys, day) }
+  }
+
+spec fn follows(box: Journey, ahead: Journey) -> Bool {
+  box.collected >= ahead.collected
+    and box.unloaded >= ahead.unloaded
+    and box.returned >= ahead.returned
+}
+
+spec fn cannot_collect(plan: Plan, boxes: [Journey], day: Day) -> Bool {
+  is_yard_full = boxes.count(box => box.is_in_yard(day)) >= plan.yard_places
+  is_either_closed(plan, day)
+    or boxes.count(box => box.collected == day) >= plan.trucks
+    or (is_yard_full and cannot_unload(plan, boxes, day))
+}
+
+spec fn cannot_unload(plan: Plan, boxes: [Journey], day: Day) -> Bool {
+  not plan.calendar.warehouse.is_open(day)
+    or boxes.count(box => box.unloaded == day) >= plan.unloading
+}
+
+spec fn cannot_return(plan: Plan, boxes: [Journey], day: Day) -> Bool {
+  is_either_closed(plan, day) or boxes.count(box => box.returned == day) >= plan.trucks
+}
+
+spec fn is_either_closed(plan: Plan, day: Day) -> Bool {
+  not plan.calendar.terminal.is_open(day) or not plan.calendar.warehouse.is_open(day)
+}
 
 // Books the boxes in turn, each on the earliest days that those before it have left free.
 pub fn Schedule.new(plan: Plan) -> Schedule {
@@ -64,10 +106,18 @@ fn Schedule.book_next(edit self) {
 // The days on which to collect a box and to unload it. It stays at the terminal until there's a
 // truck for it, and a place in the yard for any nights that it would then have to wait.
 fn Schedule.find_delivery(self) -> (Day, Day) {
+  claim every box in @journeys { box.collected <= result.0 and box.unloaded <= result.1 }
+  claim every day in @first_day..result.0 { cannot_collect(@plan, @journeys, day) }
+  claim every day in result.0..result.1 { cannot_unload(@plan, @journeys, day) }
+
   // No box overtakes another, so the search can start from the days of the one before.
   var collected = @journeys.last()?.collected else @first_day
   var unloaded = @journeys.last()?.unloaded else @first_day
   loop {
+    invariant every box in @journeys { box.collected <= collected and box.unloaded <= unloaded }
+    invariant every day in @first_day..collected { cannot_collect(@plan, @journeys, day) }
+    invariant every day in collected..unloaded { cannot_unload(@plan, @journeys, day) }
+
     collected = @first_day_to(:collect, collected)
     unloaded = @first_day_to(:unload, max(collected, unloaded))
     if @has_yard_place(collected, unloaded) { return (collected, unloaded) }
@@ -78,6 +128,9 @@ fn Schedule.find_delivery(self) -> (Day, Day) {
 type Move = collect | unload | send_back
 
 fn Schedule.first_day_to(self, move: Move, from: Day) -> Day {
+  claim result >= from and @has_room_to(move, result)
+  claim every day in from..result { not @has_room_to(move, day) }
+
   var day = from
   while not @has_room_to(move, day) { day += 1 }
   day
@@ -92,7 +145,14 @@ fn Schedule.has_room_to(self, move: Move, day: Day) -> Bool {
 }
 
 fn Schedule.has_yard_place(self, collected: Day, unloaded: Day) -> Bool {
+  proved require every box in @journeys { box.collected <= collected }
+
+  // No other box comes later, so the yard is at its fullest on the first night.
+  claim result or (collected < unloaded and @boxes_in_yard(collected) >= @plan.yard_places)
+
   for day in collected..unloaded {
+    prove @journeys.count(box => box.is_in_yard(day))
+      <= @journeys.count(box => box.is_in_yard(collected))
     if @boxes_in_yard(day) >= @plan.yard_places { return false }
   }
 

@@ -70,7 +70,15 @@ fn random_closures(edit rng: random.Rng, due: Int, open_on: Weekday) -> Closures
 // into 2100.
 pub fn extreme_plan() -> Plan {
   rate = 9_999_99
-  tariff = Tariff { free_days: 0, first_days: 30, first_rate: rate, second_days: 30, second_rate: rate, last_rate: rate }
+  tariff = Tariff {
+    free_days: 0,
+    first_days: 30,
+    first_rate: rate,
+    second_days: 30,
+    second_rate: rate,
+    last_rate: rate,
+  }
+
   closures = Closures { weekdays: Weekday.all.filter(day => day != :wednesday) }
   Plan {
     due: day_of(2099, 12, 31),
