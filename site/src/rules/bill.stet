@@ -2,9 +2,9 @@
 import ./agreement { a_day_adds_to_the_batch, boxes_add_up, nothing_is_owed_before_discharge }
 import ./charges { Charge, box_total, for_batch, for_day }
 import ./owing { batch_owes }
-import ./plan { Plan }
+import ./plan { Plan, max_boxes }
 import ./schedule { Schedule }
-import ./tariff { Cents }
+import ./tariff { Cents, max_rate }
 
 pub data Amounts {
   demurrage: Cents = 0,
@@ -70,6 +70,8 @@ pub type Bill {
 
 pub fn Bill.new(plan: Plan) -> Bill {
   claim identical(result.schedule, Schedule(plan)) and result.owed == owed_for(Schedule(plan))
+  claim never panics
+  claim terminates
 
   schedule = Schedule(plan)
   Bill { owed: owed_for(schedule), running: running_totals(schedule), schedule }
@@ -90,6 +92,7 @@ fn running_totals(schedule: Schedule) -> List<Amounts> {
     invariant is_owed_by(so_far, schedule, schedule.first_day + at - 1)
     invariant at == 0 or running.last() == so_far
     invariant running.size == at
+    invariant every charge: Charge { 0 <= so_far.get(charge) <= at * max_boxes * max_rate }
     invariant every i, owed in running { is_owed_by(owed, schedule, schedule.first_day + i) }
 
     so_far = amounts(charge => so_far.get(charge) + for_day(schedule, charge, day))

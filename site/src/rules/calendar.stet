@@ -8,6 +8,11 @@ pub type Day = Int where 0 <= it <= 2_932_896
 // The days that a plan may name, which are those of the years 2000 to 2099.
 pub type PlanDay = Int where 10_957 <= it <= 47_481
 
+pub const last_plan_day = 47_481
+
+// A search that starts by this day ends before the calendar does.
+pub const latest_start = 2_000_000
+
 pub table Weekday | title: Str  | short: Str | initial: Str {
   monday          | "Monday"    | "Mon"      | "M"
   tuesday         | "Tuesday"   | "Tue"      | "T"
@@ -116,12 +121,32 @@ pub fn Calendar.allows(self, work: Work, day: Day) -> Bool {
   }
 }
 
+// A day after `day` on which both places are sure to be open, so that no search goes past it. No
+// date can be closed after `last_plan_day`, so from then on there's one in every week.
+pub spec fn Calendar.open_day_after(self, day: Int) -> Int {
+  require day <= latest_start
+  claim day < result <= max(day, last_plan_day) + 7
+  claim @terminal.is_open(result) and @warehouse.is_open(result)
+
+  shared = Weekday.all.first_where(
+    it => not @terminal.weekdays.has(it) and not @warehouse.weekdays.has(it)
+  ) else :monday
+  from = max(day, last_plan_day) + 1
+  from + (Int(shared) - from - 3).floor_mod(7)
+}
+
 pub fn Calendar.first_day_for(self, work: Work, from: Day) -> Day {
-  claim result >= from and @allows(work, result)
+  proved require from <= latest_start
+  claim from <= result <= @open_day_after(from) and @allows(work, result)
   claim every earlier in from..result { not @allows(work, earlier) }
 
   var day = from
-  while not @allows(work, day) { day += 1 }
+  while not @allows(work, day) {
+    invariant day <= @open_day_after(from)
+
+    day += 1
+  }
+
   day
 }
 

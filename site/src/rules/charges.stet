@@ -3,9 +3,9 @@
 import ./agreement { bands_add_up }
 import ./calendar { Day }
 import ./owing { box_owes }
-import ./plan { Plan }
+import ./plan { Plan, max_boxes }
 import ./schedule { Journey, Schedule }
-import ./tariff { Cents, Tariff }
+import ./tariff { Cents, Tariff, max_rate }
 
 pub table Charge | title: Str {
   demurrage      | "Demurrage"
@@ -21,6 +21,7 @@ pub fn yard_nights(box: Journey) -> Int { box.unloaded - box.collected }
 
 pub fn for_box(plan: Plan, box: Journey, charge: Charge) -> Cents {
   claim result == box_owes(plan, box, charge, box.returned)
+  claim 0 <= result <= max_rate * (box.returned + 1)
 
   proof bands_add_up(plan.demurrage, terminal_days(box))
   proof bands_add_up(plan.detention, outside_days(box))
@@ -40,6 +41,12 @@ pub fn trip_count(schedule: Schedule) -> Int { schedule.days().sum(day => schedu
 
 pub fn for_batch(schedule: Schedule, charge: Charge) -> Cents {
   if charge == :haulage { return schedule.plan.trip_rate * trip_count(schedule) }
+  proof sum_bounds(
+    schedule.journeys,
+    box => for_box(schedule.plan, box, charge),
+    0,
+    max_rate * (schedule.last_day + 1),
+  )
   schedule.journeys.sum(box => for_box(schedule.plan, box, charge))
 }
 
@@ -57,7 +64,7 @@ pub fn for_box_on(plan: Plan, box: Journey, charge: Charge, day: Day) -> Cents {
 }
 
 pub fn for_day(schedule: Schedule, charge: Charge, day: Day) -> Cents {
-  claim result >= 0
+  claim 0 <= result <= max_boxes * max_rate
 
   if charge == :haulage { return schedule.plan.trip_rate * schedule.trips(day) }
   schedule.journeys.sum(box => for_box_on(schedule.plan, box, charge, day))

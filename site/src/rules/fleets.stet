@@ -16,6 +16,8 @@ pub fn Fleet.worst(self) -> Cents {
 }
 
 pub fn by_trucks(plan: Plan) -> List<Fleet> {
+  claim never panics
+  claim terminates
   claim result.size == max_trucks
   claim every i, fleet in result {
     fleet.trucks == i + 1 and fleet.outcomes == by_delay(Plan { ..plan, trucks: fleet.trucks })

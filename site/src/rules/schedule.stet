@@ -1,6 +1,6 @@
 // When each box is collected, unloaded and returned.
-import ./calendar { Day, days }
-import ./plan { Plan }
+import ./calendar { Day, days, last_plan_day, latest_start }
+import ./plan { Plan, max_delay }
 
 pub type Journey {
   pub readonly discharged: Day,
@@ -23,6 +23,8 @@ pub type Schedule {
   claim @journeys.size <= @plan.boxes
   claim @plan.due + @plan.delay <= @first_day <= @last_day
   claim every box in @journeys { box.discharged == @first_day and box.returned <= @last_day }
+  // Past the last date that can be closed, the ship waits at most a week and each box adds two.
+  claim @last_day <= last_plan_day + max_delay + 7 + 14 * @journeys.size
   // Nothing moves on a closed day.
   claim @plan.calendar.terminal.is_open(@first_day)
   claim every box in @journeys {
@@ -87,6 +89,8 @@ spec fn is_either_closed(plan: Plan, day: Day) -> Bool {
 // Books the boxes in turn, each on the earliest days that those before it have left free.
 pub fn Schedule.new(plan: Plan) -> Schedule {
   claim identical(result.plan, plan) and result.journeys.size == plan.boxes
+  claim never panics
+  claim terminates
 
   first_day = plan.discharge_day()
   var schedule = Schedule { plan, journeys: [], first_day, last_day: first_day }
@@ -96,6 +100,7 @@ pub fn Schedule.new(plan: Plan) -> Schedule {
 
 fn Schedule.book_next(edit self) {
   require @journeys.size < @plan.boxes
+  claim identical(@plan, old @plan) and @journeys.size == old @journeys.size + 1
 
   (collected, unloaded) = @find_delivery()
   returned = @first_day_to(:send_back, unloaded + 1)
@@ -106,6 +111,7 @@ fn Schedule.book_next(edit self) {
 // The days on which to collect a box and to unload it. It stays at the terminal until there's a
 // truck for it, and a place in the yard for any nights that it would then have to wait.
 fn Schedule.find_delivery(self) -> (Day, Day) {
+  claim result.0 <= result.1 <= @plan.calendar.open_day_after(@last_day)
   claim every box in @journeys { box.collected <= result.0 and box.unloaded <= result.1 }
   claim every day in @first_day..result.0 { cannot_collect(@plan, @journeys, day) }
   claim every day in result.0..result.1 { cannot_unload(@plan, @journeys, day) }
@@ -114,6 +120,8 @@ fn Schedule.find_delivery(self) -> (Day, Day) {
   var collected = @journeys.last()?.collected else @first_day
   var unloaded = @journeys.last()?.unloaded else @first_day
   loop {
+    decreases @plan.calendar.open_day_after(@last_day) - collected
+    invariant max(collected, unloaded) <= @plan.calendar.open_day_after(@last_day)
     invariant every box in @journeys { box.collected <= collected and box.unloaded <= unloaded }
     invariant every day in @first_day..collected { cannot_collect(@plan, @journeys, day) }
     invariant every day in collected..unloaded { cannot_unload(@plan, @journeys, day) }
@@ -128,11 +136,18 @@ fn Schedule.find_delivery(self) -> (Day, Day) {
 type Move = collect | unload | send_back
 
 fn Schedule.first_day_to(self, move: Move, from: Day) -> Day {
+  proved require from <= latest_start
+  claim result <= @plan.calendar.open_day_after(max(from - 1, @last_day))
   claim result >= from and @has_room_to(move, result)
   claim every day in from..result { not @has_room_to(move, day) }
 
   var day = from
-  while not @has_room_to(move, day) { day += 1 }
+  while not @has_room_to(move, day) {
+    invariant day <= @plan.calendar.open_day_after(max(from - 1, @last_day))
+
+    day += 1
+  }
+
   day
 }
 

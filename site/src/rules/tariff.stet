@@ -4,6 +4,7 @@
 pub type Cents = Int
 pub type Rate = Int where 0 <= it <= 999_999
 
+pub const max_rate = 999_999
 pub const max_days = 30
 
 pub type FreeDays = Int where 0 <= it <= max_days
