@@ -1,7 +1,7 @@
 // The proof that a bill comes to what's owed, whether it's added up by box or by day.
 import ./calendar { Day }
-import ./charges { Charge, for_batch, for_box, for_box_on, for_day }
-import ./owing { batch_owes, box_owes, price_of_stay, trips_needed }
+import ./charges { Charge, for_box_on, for_day }
+import ./owing { batch_owes, box_owes, price_of_stay }
 import ./plan { Plan }
 import ./schedule { Journey, Schedule }
 import ./tariff { Stay, Tariff }
@@ -11,21 +11,6 @@ pub proof fn bands_add_up(tariff: Tariff, stay: Stay) {
   claim tariff.charge(stay) == price_of_stay(tariff, stay)
 
   if stay > 0 { bands_add_up(tariff, stay - 1) }
-}
-
-pub proof fn boxes_add_up(schedule: Schedule, charge: Charge) {
-  claim for_batch(schedule, charge) == batch_owes(schedule, charge, schedule.last_day)
-
-  (plan, boxes) = (schedule.plan, schedule.journeys)
-  if charge == :haulage {
-    sum_same(schedule.days(), day => schedule.trips(day), day => trips_needed(boxes, day))
-  } else {
-    sum_same(
-      boxes,
-      box => for_box(plan, box, charge),
-      box => box_owes(plan, box, charge, schedule.last_day),
-    )
-  }
 }
 
 pub proof fn nothing_is_owed_before_discharge(schedule: Schedule, charge: Charge) {
@@ -53,5 +38,7 @@ pub proof fn a_day_adds_to_the_batch(schedule: Schedule, charge: Charge, day: Da
   claim batch_owes(schedule, charge, day)
     == batch_owes(schedule, charge, day - 1) + for_day(schedule, charge, day)
 
-  a_day_adds_to_boxes(schedule.plan, schedule.journeys, charge, day)
+  if charge != :haulage {
+    a_day_adds_to_boxes(schedule.plan, schedule.journeys, charge, day)
+  }
 }

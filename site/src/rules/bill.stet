@@ -1,5 +1,5 @@
 // The figures that the plates show for one plan.
-import ./agreement { a_day_adds_to_the_batch, boxes_add_up, nothing_is_owed_before_discharge }
+import ./agreement { a_day_adds_to_the_batch, nothing_is_owed_before_discharge }
 import ./charges { Charge, box_total, for_batch, for_day }
 import ./owing { batch_owes }
 import ./plan { Plan, max_boxes }
@@ -43,14 +43,7 @@ spec fn is_owed_by(owed: Amounts, schedule: Schedule, day: Int) -> Bool {
 pub fn owed_for(schedule: Schedule) -> Amounts {
   claim is_owed_by(result, schedule, schedule.last_day)
 
-  owed = amounts(charge => for_batch(schedule, charge))
-  prove every charge: Charge {
-    owed.get(charge) == batch_owes(schedule, charge, schedule.last_day)
-  } by {
-    boxes_add_up(schedule, charge)
-  }
-
-  owed
+  amounts(charge => for_batch(schedule, charge))
 }
 
 pub type Bill {

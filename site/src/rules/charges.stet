@@ -2,7 +2,7 @@
 // agreement.stet proves that both come to what's owed.
 import ./agreement { bands_add_up }
 import ./calendar { Day }
-import ./owing { box_owes }
+import ./owing { batch_owes, box_owes, trips_needed }
 import ./plan { Plan, max_boxes }
 import ./schedule { Journey, Schedule }
 import ./tariff { Cents, Tariff, max_rate }
@@ -37,9 +37,16 @@ pub fn box_total(plan: Plan, box: Journey) -> Cents {
   for_box(plan, box, :demurrage) + for_box(plan, box, :detention) + for_box(plan, box, :storage)
 }
 
-pub fn trip_count(schedule: Schedule) -> Int { schedule.days().sum(day => schedule.trips(day)) }
+pub fn trip_count(schedule: Schedule) -> Int {
+  claim result == range_list(schedule.first_day, schedule.last_day + 1)
+    .sum(day => trips_needed(schedule.journeys, day))
+
+  schedule.days().sum(day => schedule.trips(day))
+}
 
 pub fn for_batch(schedule: Schedule, charge: Charge) -> Cents {
+  claim result == batch_owes(schedule, charge, schedule.last_day)
+
   if charge == :haulage { return schedule.plan.trip_rate * trip_count(schedule) }
   proof sum_bounds(
     schedule.journeys,

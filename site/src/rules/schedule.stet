@@ -111,7 +111,9 @@ fn Schedule.book_next(edit self) {
 // The days on which to collect a box and to unload it. It stays at the terminal until there's a
 // truck for it, and a place in the yard for any nights that it would then have to wait.
 fn Schedule.find_delivery(self) -> (Day, Day) {
-  claim result.0 <= result.1 <= @plan.calendar.open_day_after(@last_day)
+  claim @first_day <= result.0 <= result.1 <= @plan.calendar.open_day_after(@last_day)
+  claim @has_room_to(:collect, result.0) and @has_room_to(:unload, result.1)
+  claim every day in result.0..result.1 { @boxes_in_yard(day) < @plan.yard_places }
   claim every box in @journeys { box.collected <= result.0 and box.unloaded <= result.1 }
   claim every day in @first_day..result.0 { cannot_collect(@plan, @journeys, day) }
   claim every day in result.0..result.1 { cannot_unload(@plan, @journeys, day) }
@@ -161,6 +163,10 @@ fn Schedule.has_room_to(self, move: Move, day: Day) -> Bool {
 
 fn Schedule.has_yard_place(self, collected: Day, unloaded: Day) -> Bool {
   proved require every box in @journeys { box.collected <= collected }
+
+  claim if result {
+    every day in collected..unloaded { @boxes_in_yard(day) < @plan.yard_places }
+  }
 
   // No other box comes later, so the yard is at its fullest on the first night.
   claim result or (collected < unloaded and @boxes_in_yard(collected) >= @plan.yard_places)
