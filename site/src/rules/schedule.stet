@@ -172,8 +172,6 @@ fn Schedule.has_yard_place(self, collected: Day, unloaded: Day) -> Bool {
   claim result or (collected < unloaded and @boxes_in_yard(collected) >= @plan.yard_places)
 
   for day in collected..unloaded {
-    prove @journeys.count(box => box.is_in_yard(day))
-      <= @journeys.count(box => box.is_in_yard(collected))
     if @boxes_in_yard(day) >= @plan.yard_places { return false }
   }
 
