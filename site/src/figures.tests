@@ -2,7 +2,7 @@
 import json
 import test_tabs { BrowserTab, css, open_tab }
 import time
-import ./reading { number_of, plate_totals, text_of }
+import ./reading { extent_of, number_of, plate_totals, text_of }
 import ./rules/calendar { Calendar, Closures, PlanDay, day_of }
 import ./rules/model { Ledger, at_every_delay, can_drive, sum_of }
 import ./rules/plan { Plan }
@@ -97,15 +97,85 @@ fn expect_ribbons(tab: BrowserTab, plan: Plan, ledger: Ledger) {
     css("#ribbons .total"),
     "and {ledger.entries.sum(entry => entry.trips)} truck",
   )
+  deadline =
+    "The terminal’s free days end on {day_text(ledger.discharged + plan.demurrage.free_days - 1)}."
+  expect tab.has_text(css("#ribbons .caption"), deadline) == (plan.demurrage.free_days > 0)
   closed_days = ledger.entries.count(entry => not can_drive(plan, entry.day))
   expect tab.count(css("#ribbons .drawing .closed-day")) == closed_days
   expect tab.count(css("#mounting .drawing .closed-day")) == closed_days
+}
+
+// The part of a stay that falls in one band, in days since the stay began.
+data Spell { band: Text, rate: Int, from: Int, to: Int }
+
+fn spells(tariff: Tariff, stay: Int) -> List<Spell> {
+  second = tariff.free_days + tariff.first_days
+  last = second + tariff.second_days
+  all = [
+    Spell { band: "free", rate: 0, from: 0, to: tariff.free_days },
+    Spell { band: "first", rate: tariff.first_rate, from: tariff.free_days, to: second },
+    Spell { band: "second", rate: tariff.second_rate, from: second, to: last },
+    Spell { band: "last", rate: tariff.last_rate, from: last, to: stay },
+  ]
+  all
+    .map(spell => Spell { ..spell, to: min(spell.to, stay) })
+    .filter(spell => spell.from < spell.to)
+}
+
+// The last box waits longest, so its ribbon passes through the most bands.
+fn expect_last_ribbon(tab: BrowserTab, plan: Plan, ledger: Ledger) {
+  (box, ribbon, columns) =
+    (ledger.boxes[plan.boxes - 1], "[data-box='{plan.boxes}']", ledger.entries.size)
+  mark = number_of(tab, "{ribbon} .unloaded", "x") * F64(columns) / 100.0
+  expect mark.to_fixed(1) == "{box.unloaded - ledger.discharged}.5"
+
+  // The two stays meet in the middle of the day of collection.
+  out = box.collected - ledger.discharged
+  inside = spells(plan.demurrage, out + 1)
+  outside = spells(plan.detention, box.returned - box.collected + 1)
+  expect tab.count(css("{ribbon} .demurrage, {ribbon} .detention")) == inside.size + outside.size
+  for spell in inside {
+    end = if spell.to > out { "{out}.5" } else { "{spell.to}.0" }
+    expect extent_of(tab, "{ribbon} .demurrage.{spell.band}", columns) == "{spell.from}.0 to {end}"
+  }
+
+  for spell in outside {
+    start = if spell.from == 0 { "{out}.5" } else { "{out + spell.from}.0" }
+    expect extent_of(tab, "{ribbon} .detention.{spell.band}", columns)
+      == "{start} to {out + spell.to}.0"
+  }
+
+  tab.click(css(ribbon))
+  working = text_of(tab, "#ribbons .caption").replace(" days", "").replace(" day", "")
+  expect working.starts_with(
+    "Box {plan.boxes} costs {dollars(box.total())}. Terminal: {written(inside)}. Outside: {written(outside)}."
+  )
+}
+
+fn written(stay: [Spell]) -> Text {
+  parts = stay.map(spell => {
+    days = spell.to - spell.from
+    if spell.band == "free" { "{days} free" } else { "{days} at {dollars(spell.rate)}" }
+  })
+
+  parts.join(", ")
 }
 
 fn expect_mounting_bill(tab: BrowserTab, ledger: Ledger) {
   days = tab.count(css("#mounting [data-day]"))
   expect heights(tab, "#mounting", "y", days, day => "[data-day='{day}'] rect:last-of-type")
     == ledger.entries.map(entry => sum_of(entry.owed))
+
+  var before = 0
+  tab.press_in("Day of the bill", "home")
+  for entry in ledger.entries[..min(days, 7)] {
+    owed = sum_of(entry.owed)
+    expect text_of(tab, "#mounting .reading") == dollars(owed)
+    expect text_of(tab, "#mounting .caption")
+      .starts_with("{day_text(entry.day)} adds {dollars(owed - before)},")
+    before = owed
+    tab.press("right")
+  }
 }
 
 fn expect_delays(tab: BrowserTab, plan: Plan) {
@@ -153,6 +223,7 @@ pub fn expect_figures(tab: BrowserTab, plan: Plan) {
   ledger = Ledger(plan)
   expect_totals(tab, ledger)
   expect_ribbons(tab, plan, ledger)
+  expect_last_ribbon(tab, plan, ledger)
   expect_mounting_bill(tab, ledger)
   expect_delays(tab, plan)
   expect_trucks(tab, plan)
