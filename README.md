@@ -34,20 +34,32 @@ The sample tariff is invented. A batch has up to 40 boxes, and the two places mu
 
 ## The rules, and how they're kept
 
-The rules are in site/src/rules, which has no vars or views. These are **proved** for every plan, for calls that return:
+The rules are in site/src/rules, which has no vars or views. These are **proved** for every plan:
 
-- **Nothing moves on a closed day.** Discharge needs the terminal open, unloading needs the warehouse, and a truck needs both. Telling which days are closed is only tested.
+- **Every plan gets a bill,** at each delay and with each number of trucks, with no panic or endless search.
+- **Nothing moves on a closed day.** Discharge needs the terminal open, unloading needs the warehouse, and a truck needs both. A place is closed on exactly the weekdays and dates that the plan lists, and closing or reopening one leaves the others as they were.
 - **Nothing moves beyond the day's capacity.** No day has more collections or returns than trucks, more unloadings than the warehouse manages, or more full boxes waiting overnight than the yard holds.
 - **No box goes back before it's unloaded,** and every box gets a journey.
-- **The three plates' figures agree to the cent.** The boxes and the haulage add up to the bill. The mounting bill, which is worked out day by day, ends at that bill in each of its four charges, and never falls. Each point of Plate III is the bill for that delay.
+- **Boxes go in turn, each as early as it can.** The ship waits only for a closed terminal. A box waits only on a day when a place that it needs is closed, or the trucks, the warehouse or the yard have no room for it.
+- **The sums are what's owed,** counted as above: for each box, for the batch, and by the end of each day of the mounting bill, in each of the four charges. owing.stet says what's owed, and shares no code with the sums.
+- **The three plates' figures agree to the cent.** The boxes and the haulage add up to the bill. The mounting bill ends at that bill, and never falls. Each point of Plate III, and each row of Table I, is the bill for that delay and number of trucks, even though the page reuses them when only those two change.
+- **The lost free days** are the terminal's free days on which either place is closed, so that no truck can collect.
 - A stay within its free days costs nothing, and a shorter stay never costs more under the same tariff.
+
+These are **proved for calls that return**. They compare totals, and the one-line functions that look up a total and add its four charges are only tested.
+
 - No number of trucks from 1 to 8 costs less than the one advised, and any smaller number costs more.
+- "At worst" is the highest total at any delay, and "Cheapest on" counts the delays at which no other number of trucks costs less.
+- The steepest jump is the first of the largest rises, and there's none only if the bill never rises.
 
-These are **only tested**:
+The proofs stop where the page begins. These are **only tested**:
 
-- That every plan gets a bill, with no panic or endless search, and that each box moves as early as it can. Generated plans are compared with a separate day-by-day model.
-- That the tariffs and the counting give the right sums, and the lost free days, the steepest jump and the table's last two columns. These are compared with answers that were worked out by hand or by a separate program.
-- All that the page draws and does, including that it hands the rules the right plan and shows their answers. Page tests read back the figures and the shapes, and try the controls, wrong entries, dragging, touch, the pin and saving.
+- **That the page hands the rules the right plan.** Three `tested claim`s in app.stet are checked after each event of the page tests.
+- **That it shows their answers.** figures.tests reads back the three plates, the advice and both tables for 18 plans, and compares them with a plain day-by-day model. That model, in rules/model.tests, calls none of the rules' functions, and also checks the rules' dates and money on generated plans.
+- **That a pinned plan stays as it was.** All three plates are compared with the model after every setting has changed, after a reload and a swap, and while two tabs change their plans.
+- The rest of what the page draws and does: the shapes, the controls, wrong entries, dragging, touch and saving. No proof says that the views never panic.
+
+These are **checked at run time**: that each entry is in range, and that the two places share an open weekday. A field turns down an entry that breaks them, and a saved plan that does gives way to the sample.
 
 ## Stet's parts
 

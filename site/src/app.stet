@@ -42,8 +42,7 @@ live outcomes = in_use(@fleets, @plan).outcomes
 live pinned_bill = @pinned.map(other => Bill(other))
 live pinned_outcomes = @pinned.map(other => by_delay(other)) else []
 
-// The proofs stop at the rules. Every page test checks, after each event, that they get the right
-// plan.
+// No proof says that the rules are handed the right plan, so page tests check it after each event.
 tested claim @bill.schedule.plan == @plan and @outcomes[@plan.delay].owed == @bill.owed
 tested claim Plan { ..@terms, delay: @plan.delay, trucks: @plan.trucks } == @plan
 

@@ -18,7 +18,6 @@ test "collecting early moves the bill from the terminal to the yard" {
     == [1015_00, 1150_00, 1285_00, 1595_00, 2310_00, 2830_00, 3200_00]
 }
 
-// A proof says nothing about a call that panics or never ends, so this tries the calls themselves.
 test "any plan gets a bill" (trial: Trial) {
   bill = Bill(trial.plan())
   expect bill.running.last() == bill.owed
