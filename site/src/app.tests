@@ -24,6 +24,14 @@ test "two tabs share the pin, and each keeps the plan that it's trying" {
   expect second.has_text(css("#comparison"), "Pinned at $4,210.00. This plan costs $220.00 more.")
 }
 
+test "a tariff outlasts a reload, though another tab has been used since it was typed" {
+  (first, second) = (open_tab("/"), open_tab("/"))
+  enter(first, "A truck’s round trip", "333")
+  second.click("Trucks: one more")
+  first.reload()
+  expect first.value("A truck’s round trip") == "333.00"
+}
+
 test "a saved plan that's damaged or impossible gives way to the sample" {
   set_time_limit(120s)
   saved = json.encode(Plan { ..sample, delay: 0 })
