@@ -1,4 +1,5 @@
 import json
+import random
 import test_tabs { css, open_tab }
 import ./reading { enter, plate_totals, total_of }
 
@@ -30,6 +31,41 @@ test "a tariff outlasts a reload, though another tab has been used since it was 
   second.click("Trucks: one more")
   first.reload()
   expect first.value("A truck’s round trip") == "333.00"
+}
+
+test "however tabs take turns, none loses its plan, or replaces the saved one without warning" {
+  set_time_limit(120s)
+  field = "A truck’s round trip"
+  var rng = random.new(each(0..3))
+  var tabs = List.filled_by(3, _ => open_tab("/"))
+  var rates = List.filled(3, 110), latest = 110
+  for step in 0..14 {
+    at = rng.below(3)
+    match rng.below(5) {
+      0 => tabs[at].reload()
+      1 => {
+        tabs[at].close()
+        tabs[at] = open_tab("/")
+        rates[at] = latest
+      }
+      2 if rates[at] != latest => {
+        tabs[at].click("Use that plan instead")
+        rates[at] = latest
+      }
+      else => {
+        enter(tabs[at], field, "{step}.00")
+        rates[at] = step
+        latest = step
+      }
+    }
+
+    expect tabs.map(tab => tab.value(field)) == rates.map(rate => "{rate}.00")
+    expect tabs.map(tab => tab.is_visible(css("#other-tab"))) == rates.map(rate => rate != latest)
+  }
+
+  for tab in tabs { tab.reload() }
+  expect tabs.map(tab => tab.value(field)) == rates.map(rate => "{rate}.00")
+  expect open_tab("/").value(field) == "{latest}.00"
 }
 
 test "a saved plan that's damaged or impossible gives way to the sample" {
