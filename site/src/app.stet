@@ -21,16 +21,19 @@ import ./tables/trucks { TruckTable }
 import ./words { money }
 
 live saved_plan = storage.slot("plan", sample)
+live tab_plan = storage.slot("tab-plan", sample, area: :tab)
 live saved_pin = storage.slot<Plan?>("pinned", none)
 
 // Each tab tries a plan of its own, and a new tab starts from the one that was changed last.
-var plan = @saved_plan.value
+var plan = @tab_plan.found else @saved_plan.value
 live pinned = @saved_pin.value
 
 task save_plan {
   restart on @plan
 
-  if @plan != @saved_plan.value { @saved_plan.set(@plan) }
+  // This runs as the page loads too, and a reload mustn't replace a newer plan from another tab.
+  if @tab_plan.found is some(before) and before != @plan { @saved_plan.set(@plan) }
+  @tab_plan.set(@plan)
 }
 
 live bill = Bill(@plan)
@@ -91,6 +94,12 @@ view Page() {
       </div>
       if @pinned_bill is some(other) {
         <Comparison bill={@bill} pinned={other} on.swap={swap()} on.unpin={unpin()}/>
+      }
+      if @tab_plan.found is some(own) and @saved_plan.found is some(latest) and latest != own {
+        <div id="other-tab" class="notice">
+          <p>"Another tab has saved a different plan. A change here will be saved in its place."</p>
+          <button on.click={@plan = latest}>"Use that plan instead"</button>
+        </div>
       }
       <div class="plates">
         <Ribbons

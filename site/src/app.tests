@@ -1,6 +1,6 @@
 import json
 import random
-import test_tabs { css, open_tab }
+import test_tabs { css, open_blank_tab, open_tab }
 import ./reading { enter, plate_totals, total_of }
 
 with test_tabs
@@ -72,21 +72,18 @@ test "a saved plan that's damaged or impossible gives way to the sample" {
   set_time_limit(120s)
   saved = json.encode(Plan { ..sample, delay: 0 })
   whole_week = `["monday","tuesday","wednesday","thursday","friday","sunday"]`
-  tab = open_tab("/")
-  tab.store(
-    :local,
-    "plan",
-    each(
-      saved.replace(",", ""),
-      saved.replace(`"trucks":2`, `"trucks":0`),
-      saved.replace(`["sunday"]`, whole_week),
-    ),
+  damaged = each(
+    saved.replace(",", ""),
+    saved.replace(`"trucks":2`, `"trucks":0`),
+    saved.replace(`["sunday"]`, whole_week),
   )
-  tab.reload()
+  tab = open_blank_tab()
+  tab.store(:local, "plan", damaged)
+  tab.store(:tab, "tab-plan", damaged)
+  tab.visit("/")
   expect total_of(tab) == "$5,075.00"
   tab.store(:local, "plan", saved)
-  tab.reload()
-  expect total_of(tab) == "$3,585.00"
+  expect total_of(open_tab("/")) == "$3,585.00"
 }
 
 test "the page works when nothing can be saved" {

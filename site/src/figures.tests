@@ -1,6 +1,6 @@
 // Reads the page's figures back, and compares them with the plain model's.
 import json
-import test_tabs { BrowserTab, css, open_tab }
+import test_tabs { BrowserTab, css, open_blank_tab }
 import time
 import ./reading { extent_of, number_of, plate_totals, text_of }
 import ./rules/calendar { Calendar, Closures, PlanDay, day_of }
@@ -46,10 +46,10 @@ pub const winter = Plan {
 }
 
 pub fn open_plan(plan: Plan, pinned: Plan? = none) -> BrowserTab {
-  tab = open_tab("/")
+  tab = open_blank_tab()
   tab.store(:local, "plan", json.encode(plan))
   tab.store(:local, "pinned", json.encode(pinned))
-  tab.reload()
+  tab.visit("/")
   tab
 }
 
