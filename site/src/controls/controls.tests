@@ -80,3 +80,12 @@ test "a date that's left half typed is put back" {
   expect tab.value("Ship due") == "2027-03-08" and total_of(tab) == "$5,075.00"
   expect tab.is_visible("Give a whole date, in the years 2000 to 2099.")
 }
+
+test "a date that's turned down leaves the ship's day as it was" {
+  tab = open_tab("/")
+
+  // Typing 31 April passes through two real dates, and ends on none.
+  for passing in ["2027-04-08", "2027-04-03", ""] { tab.type("Ship due", passing) }
+  tab.focus("Containers")
+  expect tab.value("Ship due") == "2027-03-08" and total_of(tab) == "$5,075.00"
+}
