@@ -1,3 +1,4 @@
+import random
 import test_tabs { open_tab }
 import ../reading { enter, parts_of, text_of, total_of }
 
@@ -88,4 +89,22 @@ test "a date that's turned down leaves the ship's day as it was" {
   for passing in ["2027-04-08", "2027-04-03", ""] { tab.type("Ship due", passing) }
   tab.focus("Containers")
   expect tab.value("Ship due") == "2027-03-08" and total_of(tab) == "$5,075.00"
+}
+
+test "whatever a date passes through, it ends as the last one that was accepted" {
+  set_time_limit(120s)
+  real: List<Text> = ["2000-01-01", "2027-04-03", "2099-12-31"]
+  texts = real + ["", "0027-05-03", "2100-01-01"]
+  var rng = random.new(each(0..3)), accepted: Text = "2027-03-08"
+  tab = open_tab("/")
+  for _ in 0..8 {
+    edits = List.filled_by(3, _ => texts[rng.below(texts.size)])
+    for text in edits { tab.type("Ship due", text) }
+    if rng.below(2) == 0 { tab.focus("Containers") } else { tab.press("enter") }
+    if real.has(edits[2]) { accepted = edits[2] }
+    expect tab.value("Ship due") == accepted
+  }
+
+  tab.reload()
+  expect tab.value("Ship due") == accepted
 }
