@@ -108,3 +108,11 @@ test "whatever a date passes through, it ends as the last one that was accepted"
   tab.reload()
   expect tab.value("Ship due") == accepted
 }
+
+test "a wrong date gives way to the plan's own, after the plan has been replaced" {
+  tab = open_tab("/")
+  tab.type("Ship due", "2027-05-03")
+  tab.click("Back to the sample")
+  enter(tab, "Ship due", "2100-01-01")
+  expect tab.value("Ship due") == "2027-03-08"
+}

@@ -80,10 +80,11 @@ pub view RateField(name: Str, edit rate: Rate) {
   </span>
 }
 
-// A date passes through years such as 0002 as it's typed, so the field keeps its own copy, and
-// only complains once it's left.
+// A date passes through other days, and years such as 0002, as it's typed. The plan follows the
+// real ones at once, and goes back to where it began if the typing ends on no date.
 pub view DateField(name: Str, edit day: PlanDay) {
   var typed = some(date_of(@day))
+  var accepted = @day
   live entered = plan_day(@typed)
 
   task follow_the_plan {
@@ -92,8 +93,10 @@ pub view DateField(name: Str, edit day: PlanDay) {
     @typed = date_of(@day)
   }
 
-  fn leave() {
+  fn settle() {
     if @entered is none { toasts.show(date_help, kind: :warning) }
+    @accepted = @entered else @accepted
+    @day = @accepted
     @typed = date_of(@day)
   }
 
@@ -102,8 +105,10 @@ pub view DateField(name: Str, edit day: PlanDay) {
     aria-label={name}
     max="2099-12-31"
     value={edit @typed}
+    on.focus={@accepted = @day}
     on.input={if @entered is some(entered) { @day = entered }}
-    on.blur={leave()}
+    on.keydown.enter={settle()}
+    on.blur={settle()}
   />
 }
 
