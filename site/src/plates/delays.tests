@@ -54,10 +54,15 @@ test "a drag redraws the other plates, and stops when the button is let go" {
   expect tab.value("Days the ship is late") == "17"
 }
 
-test "a finger picks a day by a tap or a slide, but not by scrolling past" {
+fn open_touch_screen() -> BrowserTab {
   tab = open_blank_tab()
   tab.add_touch_screen()
   tab.visit("/")
+  tab
+}
+
+test "a finger picks a day by a tap or a slide, but not by scrolling past" {
+  tab = open_touch_screen()
   tab.finger_down(plot, x_of(tab, 20), 100.0)
   tab.cancel_touch()
   expect tab.value("Days the ship is late") == "4"
@@ -68,6 +73,16 @@ test "a finger picks a day by a tap or a slide, but not by scrolling past" {
   tab.finger_move(plot, x_of(tab, 15), 100.0)
   expect tab.value("Days the ship is late") == "15"
   tab.finger_up()
+}
+
+test "a pinch to look closer leaves the ship's delay alone" {
+  tab = open_touch_screen()
+  tab.finger_down(plot, 120.0, 100.0)
+  tab.finger_down(plot, 160.0, 100.0, finger: 2)
+  tab.finger_move(plot, 260.0, 100.0, finger: 2)
+  tab.finger_up(finger: 2)
+  tab.finger_up()
+  expect tab.value("Days the ship is late") == "4"
 }
 
 test "each point is over the weekday on which the ship would arrive" {
