@@ -85,6 +85,33 @@ test "a pinch to look closer leaves the ship's delay alone" {
   expect tab.value("Days the ship is late") == "4"
 }
 
+test "a touch that the browser takes over picks nothing, whichever way it first went" {
+  set_time_limit(120s)
+  plate = each(plot, "Day of the bill")
+  tab = open_touch_screen()
+  for (x, y) in [(4.0, 1.0), (-4.0, -1.0), (60.0, 0.0), (-60.0, 5.0), (1.0, 4.0), (0.0, 0.0)] {
+    tab.press_in(plate, "left")
+    before = (plate_totals(tab), text_of(tab, ".caption"))
+    tab.finger_down(plate, 120.0, 100.0)
+    tab.finger_move(plate, 120.0 + x, 100.0 + y)
+    tab.cancel_touch()
+    expect (plate_totals(tab), text_of(tab, ".caption")) == before
+  }
+}
+
+test "no plate takes one of the browser's shortcuts for its own keys" {
+  set_time_limit(120s)
+  tab = open_tab("/")
+  before = text_of(tab, ".caption")
+  tab.focus(css(each("#ribbons", "#mounting", "#delays") + " [tabindex]"))
+  for modifier in ["alt", "ctrl", "meta"] {
+    for key in ["right", "up", "down", "end"] {
+      tab.press("{modifier}+{key}")
+      expect text_of(tab, ".caption") == before
+    }
+  }
+}
+
 test "each point is over the weekday on which the ship would arrive" {
   tab = open_tab("/")
   tab.type("Ship due", "2027-03-10")
