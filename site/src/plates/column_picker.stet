@@ -1,7 +1,10 @@
 // Lets a column of a drawing be chosen by a press, a drag or the arrow keys.
+import ./plate { is_shortcut }
 
 pub view ColumnPicker(count: Int, chosen: Int, on.pick: Int, children: view(), ...div) {
-  var is_held = false
+  // While a press lasts, this is the column that was chosen before it.
+  var before_press: Int? = none
+  live is_held = @before_press is not none
 
   fn pick(column: Int) { on.pick(column.clamp(0, count - 1)) }
 
@@ -11,7 +14,7 @@ pub view ColumnPicker(count: Int, chosen: Int, on.pick: Int, children: view(), .
 
   fn press(pointer: PointerEvent) {
     if pointer.button != 0 { return }
-    @is_held = true
+    if not @is_held { @before_press = chosen }
 
     // A finger may only be starting to scroll the page, so it picks as it's lifted.
     if not pointer.touch { pick_under(pointer) }
@@ -24,10 +27,16 @@ pub view ColumnPicker(count: Int, chosen: Int, on.pick: Int, children: view(), .
 
   fn lift(pointer: PointerEvent) {
     if @is_held and pointer.touch { pick_under(pointer) }
-    @is_held = false
+    @before_press = none
+  }
+
+  // The browser only says that a touch is a scroll or a pinch once it has moved, and so has picked.
+  fn cancel() {
+    if @before_press.take() is some(before) and before != chosen { pick(before) }
   }
 
   fn step(key: KeyEvent) {
+    if is_shortcut(key) { return }
     match key.key {
       "ArrowLeft" | "ArrowDown" => pick(chosen - 1)
       "ArrowRight" | "ArrowUp" => pick(chosen + 1)
@@ -49,7 +58,7 @@ pub view ColumnPicker(count: Int, chosen: Int, on.pick: Int, children: view(), .
     on.pointerdown={press(event)}
     on.pointermove={drag(event)}
     on.pointerup={lift(event)}
-    on.pointercancel={@is_held = false}
+    on.pointercancel={cancel()}
     on.keydown={step(event)}
     ...
   >

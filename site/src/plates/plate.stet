@@ -1,4 +1,4 @@
-// The frame and the key that every plate has.
+// What every plate has in common, such as its frame and its key.
 
 pub view Plate(number: Str, title: Str, children: view(), ...section) {
   <section class="plate" aria-label={title} ...>
@@ -15,3 +15,6 @@ pub view KeyEntry(label: Str, children: view()) {
 pub view Key(children: view()) {
   <ul class="key" aria-label="Key">children()</ul>
 }
+
+// A plate leaves these to the browser, where Alt with the left arrow means Back.
+pub fn is_shortcut(key: KeyEvent) -> Bool { key.alt or key.ctrl or key.meta }

@@ -5,7 +5,7 @@ import ../rules/plan { Plan }
 import ../rules/schedule { Journey }
 import ../words { money }
 import ./day_axis { ClosedDays, DayLabels }
-import ./plate { Key, KeyEntry, Plate }
+import ./plate { Key, KeyEntry, Plate, is_shortcut }
 import ./scale { Columns, Timeline }
 import ./stretches { stretches }
 import ./working { caption }
@@ -21,14 +21,24 @@ pub view Ribbons(bill: Bill, pinned: [Journey], timeline: Timeline) {
     @chosen = ((@chosen else -1) + rows).clamp(0, bill.schedule.journeys.size - 1)
   }
 
+  fn step(key: KeyEvent) {
+    if is_shortcut(key) { return }
+    match key.key {
+      "ArrowDown" => move_by(1)
+      "ArrowUp" => move_by(-1)
+      else => return
+    }
+
+    key.prevent_default()
+  }
+
   <Plate id="ribbons" number="Plate I" title="The Passage of Each Container">
     <div
       class="margins"
       tabindex="0"
       role="group"
       aria-label="A ribbon for each container. The up and down keys read them out."
-      on.keydown.down.prevent={move_by(1)}
-      on.keydown.up.prevent={move_by(-1)}
+      on.keydown={step(event)}
     >
       <Drawing
         bill={bill}
