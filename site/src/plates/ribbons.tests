@@ -82,3 +82,10 @@ test "a day is shaded when either place is closed" {
   tab.click("Terminal closed on Thursdays")
   expect extent_of(tab, "#ribbons .drawing .closed-day:nth-of-type(3)", 13) == "6.0 to 7.0"
 }
+
+test "Escape puts a ribbon's sums away, and shows again when the free days end" {
+  tab = open_tab("/")
+  tab.press_in(css("#ribbons [tabindex]"), "down")
+  tab.press("escape")
+  expect tab.has_text(css("#ribbons .caption"), "The terminal’s free days end on Tue 16 Mar.")
+}
