@@ -15,7 +15,7 @@ Change anything in the margin, and three plates respond together.
 - **Plate II** is the mounting bill. Touch a day to see what it adds.
 - **Plate III** is the total for every delay from 0 to 28 days, with the free days that closings swallow. Touch a day, or drag along them, to redraw the others.
 
-The arrow keys work on each plate too. Above them, the page says how many trucks to book. Below, one table compares 1 to 8 trucks, and another has each box's dates.
+The arrow keys work on each plate too, and Escape puts a ribbon's sums away. Above them, the page says how many trucks to book. Below, one table compares 1 to 8 trucks, and another has each box's dates.
 
 **Pin this plan** keeps a plan on all three plates in green, and lists what you've changed since. The plan and the pin are saved in the browser. Tabs share the pin, and each keeps its own plan until it's closed. A new tab starts from the plan that was changed last. A tab with a different plan says that its next change will replace that one, and offers it instead.
 

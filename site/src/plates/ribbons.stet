@@ -26,6 +26,7 @@ pub view Ribbons(bill: Bill, pinned: [Journey], timeline: Timeline) {
     match key.key {
       "ArrowDown" => move_by(1)
       "ArrowUp" => move_by(-1)
+      "Escape" => @chosen = none
       else => return
     }
 
@@ -37,7 +38,7 @@ pub view Ribbons(bill: Bill, pinned: [Journey], timeline: Timeline) {
       class="margins"
       tabindex="0"
       role="group"
-      aria-label="A ribbon for each container. The up and down keys read them out."
+      aria-label="A ribbon for each container. The up and down keys read them out, and Escape stops."
       on.keydown={step(event)}
     >
       <Drawing
