@@ -24,3 +24,13 @@ test "trucks that would stand idle aren't advised" {
     "Book 2 trucks. With the ship 4 days late, that costs the same as 6.",
   )
 }
+
+test "the advice doesn't speak for numbers of trucks that weren't tried" {
+  // Twelve trucks would bring this bill down to $6,200.00.
+  tab = open_tab("/")
+  enter(tab, "Containers", "40")
+  enter(tab, "Boxes unloaded a day", "12")
+  tab.click("Use 8 trucks")
+  expect total_of(tab) == "$8,160.00"
+  expect tab.has_text(css("#advice"), "no other number up to 8 costs less")
+}
