@@ -206,6 +206,13 @@ fn expect_trucks(tab: BrowserTab, plan: Plan) {
   expect text_of(tab, "#advice").starts_with("Book {best + 1} truck")
   saving = Ledger(plan).total() - least[plan.delay]
   expect tab.has_text(css("#advice"), "that saves {dollars(saving)}.") == (saving > 0)
+
+  // Whatever it calls cheapest, it says among which numbers.
+  expect tab.has_text(css("#advice"), "no other number up to {fleets.size} costs less")
+    == (best + 1 == plan.trucks)
+  days = List.filled_by(29, delay => fleets[best][delay].total() == least[delay]).count(it => it)
+  expect text_of(tab, "#advice a")
+    == "Of 1 to {fleets.size} trucks, it’s cheapest on {days} of 29 arrival days."
 }
 
 fn expect_timetable(tab: BrowserTab, ledger: Ledger) {
