@@ -6,13 +6,15 @@ with test_tabs
 test "following the advice saves what it says" {
   tab = open_tab("/")
   expect text_of(tab, "#advice")
-    == "Book 3 trucks. With the ship 4 days late, that saves $865.00. It’s cheapest on 25 of 29 arrival days."
+    == "Book 3 trucks. With the ship 4 days late, that saves $865.00. "
+      + "Of 1 to 8 trucks, it’s cheapest on 25 of 29 arrival days."
   tab.click("Use 3 trucks")
   expect total_of(tab) == "$4,210.00" and tab.is_disabled("Use 3 trucks")
-  expect tab.has_text(css("#advice"), "no other number costs less")
+  expect tab.has_text(css("#advice"), "no other number up to 8 costs less")
   enter(tab, "Days the ship is late", "17")
   expect text_of(tab, "#advice")
-    == "Book 4 trucks. With the ship 17 days late, that saves $15.00. It’s cheapest on 3 of 29 arrival days."
+    == "Book 4 trucks. With the ship 17 days late, that saves $15.00. "
+      + "Of 1 to 8 trucks, it’s cheapest on 3 of 29 arrival days."
 }
 
 test "trucks that would stand idle aren't advised" {
