@@ -38,3 +38,9 @@ test "every setting that has changed is named" {
     "Warehouse reopened on Mon 29 Mar 2027",
   ]
 }
+
+test "a day that a saved plan closes twice is named once" {
+  var plan = sample
+  plan.calendar.terminal.weekdays += [:monday, :monday]
+  expect differences(sample, plan) == ["Terminal closed on Mondays"]
+}

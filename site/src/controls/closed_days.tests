@@ -1,5 +1,7 @@
 import test_tabs { open_tab }
+import ../figures { open_plan }
 import ../reading { enter, text_of, total_of }
+import ../rules/plan { sample }
 
 with test_tabs
 
@@ -52,4 +54,10 @@ test "closing with no date asks for one" {
   tab = open_tab("/")
   tab.click("Close the terminal on this date")
   expect tab.is_visible("Give a whole date, in the years 2000 to 2099.")
+}
+
+test "a date that a saved plan has twice is listed once" {
+  var plan = sample
+  plan.calendar.terminal.dates += sample.calendar.terminal.dates
+  expect text_of(open_plan(plan), "[data-place=terminal] .holiday") == "Fri 26 Mar 2027"
 }
