@@ -48,7 +48,7 @@ fn closure_changes(place: Place, from: Calendar, to: Calendar) -> List<Text> {
   closed + opened
 }
 
-fn closed_days(calendar: Calendar, place: Place) -> List<Text> {
+fn closed_days(calendar: Calendar, place: Place) -> Set<Text> {
   closures = calendar.closures(place)
-  closures.weekdays.map(day => "{day.title}s") + closures.dates.map(day => full_date(day))
+  Set.of(closures.weekdays.map(day => "{day.title}s") + closures.dates.map(day => full_date(day)))
 }

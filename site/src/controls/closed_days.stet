@@ -28,7 +28,7 @@ pub view ClosedDayFields(place: Place, edit calendar: Calendar) {
         </button>
       }
     </div>
-    for day in @closures.dates {
+    for day in Set.of(@closures.dates) {
       <div class="line">
         <span class="holiday">{full_date(day)}</span>
         <span class="leader"></span>
