@@ -99,4 +99,8 @@ fn running_totals(schedule: Schedule) -> List<Amounts> {
   running
 }
 
-pub fn Bill.total(self) -> Cents { @owed.total() }
+pub fn Bill.total(self) -> Cents {
+  claim result == Charge.all.sum(charge => batch_owes(@schedule, charge, @schedule.last_day))
+
+  @owed.total()
+}

@@ -34,6 +34,8 @@ pub fn for_box(plan: Plan, box: Journey, charge: Charge) -> Cents {
 }
 
 pub fn box_total(plan: Plan, box: Journey) -> Cents {
+  claim result == Charge.all.sum(charge => box_owes(plan, box, charge, box.returned))
+
   for_box(plan, box, :demurrage) + for_box(plan, box, :detention) + for_box(plan, box, :storage)
 }
 

@@ -65,6 +65,17 @@ pub fn cheapest(fleets: [Fleet], delay: Delay) -> read Fleet {
   fleets.min_by(fleet => (fleet.total(delay), fleet.trucks)) else panic("there's a fleet")
 }
 
+// The total that the advice compares for a number of trucks is the bill for booking them.
+pub proof fn the_advice_compares_bills(plan: Plan) {
+  claim if Bill(plan).total() returns billed {
+    if by_trucks(terms_of(plan)) returns fleets {
+      if in_use(fleets, plan).total(plan.delay) returns compared { compared == billed }
+    }
+  }
+
+  the_fleets_agree_with_the_bill(plan)
+}
+
 // On how many of the possible delays no other fleet costs less than this one.
 pub fn wins(fleet: Fleet, fleets: [Fleet]) -> Int {
   claim not fleets.has(fleet)

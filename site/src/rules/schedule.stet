@@ -23,6 +23,8 @@ pub type Schedule {
   claim @journeys.size <= @plan.boxes
   claim @plan.due + @plan.delay <= @first_day <= @last_day
   claim every box in @journeys { box.discharged == @first_day and box.returned <= @last_day }
+  // The bill stops on the day that the last box is back.
+  claim @last_day == (@journeys.last()?.returned else @first_day)
   // Past the last date that can be closed, the ship waits at most a week and each box adds two.
   claim @last_day <= last_plan_day + max_delay + 7 + 14 * @journeys.size
   // Nothing moves on a closed day.
