@@ -34,9 +34,11 @@ pub fn for_box(plan: Plan, box: Journey, charge: Charge) -> Cents {
 }
 
 pub fn box_total(plan: Plan, box: Journey) -> Cents {
-  claim result == Charge.all.sum(charge => box_owes(plan, box, charge, box.returned))
-
   for_box(plan, box, :demurrage) + for_box(plan, box, :detention) + for_box(plan, box, :storage)
+}
+
+pub proof fn a_box_pays_every_charge(plan: Plan, box: Journey) {
+  claim box_total(plan, box) == Charge.all.sum(charge => box_owes(plan, box, charge, box.returned))
 }
 
 pub fn trip_count(schedule: Schedule) -> Int {
