@@ -7,6 +7,16 @@ A web page on which a freight forwarder tries out late ships, extra trucks and s
     stet prove          # proves the claims
     stet release        # writes the site to site/dist
 
+## Questions for the owner
+
+The brief doesn't settle these. Each says what the page does now.
+
+- **Should a box wait when that's cheaper?** Each moves as early as it can, so the advice is the cheapest number of trucks, and not the cheapest timetable.
+- **Is a truck that stands idle free?** It is here. If trucks are hired by the day, the advice may be too high.
+- **Are 8 trucks and 28 days of delay enough?** With 40 boxes and 12 unloaded a day, 12 trucks would cost less than the 8 that are advised.
+- **Should more than one plan and one pin be kept?** A second pin replaces the first, and a closed tab's plan goes once another tab changes its own. "Back to the sample" can be undone only until the next change or reload.
+- **Should a pinned plan be drawn on its own dates?** Plates I and II line the two plans up by discharge, and Plate III by days of delay. The dates and shading belong to the plan in hand, so a pinned box can seem to move on a closed day.
+
 ## Using it
 
 Change anything in the margin, and three plates respond together.
@@ -42,12 +52,13 @@ The rules are in site/src/rules, which has no vars or views. These are **proved*
 - **No box goes back before it's unloaded,** and every box gets a journey.
 - **Boxes go in turn, each as early as it can.** The ship waits only for a closed terminal. A box waits only on a day when a place that it needs is closed, or the trucks, the warehouse or the yard have no room for it.
 - **The sums are what's owed,** counted as above: for each box, for the batch, and by the end of each day of the mounting bill, in each of the four charges. owing.stet says what's owed, and shares no code with the sums.
-- **The three plates' figures agree to the cent.** The boxes and the haulage add up to the bill. The mounting bill ends at that bill, and never falls. Each point of Plate III, and each row of Table I, is the bill for that delay and number of trucks, even though the page reuses them when only those two change.
+- **The three plates' figures agree to the cent.** The boxes and the haulage add up to the bill. The mounting bill never falls, and ends at that bill on the day that the last box is back. Each point of Plate III, and each row of Table I, is the bill for that delay and number of trucks, even though the page reuses them when only those two change.
 - **The lost free days** are the terminal's free days on which either place is closed, so that no truck can collect.
 - A stay within its free days costs nothing, and a shorter stay never costs more under the same tariff.
 
-These are **proved for calls that return**. They compare totals, and the one-line functions that look up a total and add its four charges are only tested.
+These are **proved for calls that return**, so it's only tested that they never panic:
 
+- The plan's total is the sum of the four charges owed, and the total that's compared for each number of trucks is the bill for booking them.
 - No number of trucks from 1 to 8 costs less than the one advised, and any smaller number costs more.
 - "At worst" is the highest total at any delay, and "Cheapest on" counts the delays at which no other number of trucks costs less.
 - The steepest jump is the first of the largest rises, and there's none only if the bill never rises.
@@ -57,6 +68,8 @@ The proofs stop where the page begins. These are **only tested**:
 - **That the page hands the rules the right plan.** Three `tested claim`s in app.stet are checked after each event of the page tests.
 - **That it shows their answers.** figures.tests reads back the three plates, the advice and both tables for 18 plans, and compares them with a plain day-by-day model. That model, in rules/model.tests, calls none of the rules' functions, and also checks the rules' dates and money on generated plans.
 - **That a pinned plan stays as it was.** All three plates are compared with the model after every setting has changed, after a reload and a swap, and while two tabs change their plans.
+- **That no open tab loses its plan,** while three of them take random turns to change, reload and close.
+- **That the keys reach every caption that a mouse can,** and that a scroll, a pinch or one of the browser's shortcuts leaves the plan alone.
 - The rest of what the page draws and does: the shapes, the controls, wrong entries, dragging, touch and saving. No proof says that the views never panic.
 
 These are **checked at run time**: that each entry is in range, and that the two places share an open weekday. A field turns down an entry that breaks them, and a saved plan that does gives way to the sample.
