@@ -42,6 +42,8 @@ spec fn is_owed_by(owed: Amounts, schedule: Schedule, day: Int) -> Bool {
 
 pub fn owed_for(schedule: Schedule) -> Amounts {
   claim is_owed_by(result, schedule, schedule.last_day)
+  claim never panics
+  claim terminates
 
   amounts(charge => for_batch(schedule, charge))
 }

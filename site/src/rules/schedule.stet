@@ -145,6 +145,9 @@ fn Schedule.first_day_to(self, move: Move, from: Day) -> Day {
   claim result >= from and @has_room_to(move, result)
   claim every day in from..result { not @has_room_to(move, day) }
 
+  // Nothing is booked after the last day, so an open day then is sure to have room.
+  prove @has_room_to(move, @plan.calendar.open_day_after(max(from - 1, @last_day)))
+
   var day = from
   while not @has_room_to(move, day) {
     invariant day <= @plan.calendar.open_day_after(max(from - 1, @last_day))
