@@ -7,16 +7,6 @@ A web page on which a freight forwarder tries out late ships, extra trucks and s
     stet prove          # proves the claims
     stet release        # writes the site to site/dist
 
-## Questions for the owner
-
-The brief doesn't settle these. Each says what the page does now.
-
-- **Should a box wait when that's cheaper?** Each moves as early as it can, so the advice is the cheapest number of trucks, and not the cheapest timetable.
-- **Is a truck that stands idle free?** It is here. If trucks are hired by the day, the advice may be too high.
-- **Are 8 trucks and 28 days of delay enough?** With 40 boxes and 12 unloaded a day, 12 trucks would cost less than the 8 that are advised.
-- **Should more than one plan and one pin be kept?** A second pin replaces the first, and a closed tab's plan goes once another tab changes its own. "Back to the sample" can be undone only until the next change or reload.
-- **Should a pinned plan be drawn on its own dates?** Plates I and II line the two plans up by discharge, and Plate III by days of delay. The dates and shading belong to the plan in hand, so a pinned box can seem to move on a closed day.
-
 ## Using it
 
 Change anything in the margin, and three plates respond together.
@@ -29,6 +19,18 @@ The arrow keys work on each plate too, and Escape puts a ribbon's sums away. Abo
 
 **Pin this plan** keeps a plan on all three plates in green, and lists what you've changed since. The plan and the pin are saved in the browser. Tabs share the pin, and each keeps its own plan until it's closed. A new tab starts from the plan that was changed last. A tab with a different plan says that its next change will replace that one, and offers it instead.
 
+One plan and one pin are kept, so a second pin replaces the first. Plates I and II line the two plans up by discharge, and Plate III by days of delay. The dates and shading belong to the plan in hand, so a pinned box can seem to move on a closed day.
+
+## Booking trucks by the date
+
+- **Any date can have its own number of trucks,** from 0 to 8, which limits both its collections and its returns. Other dates use "Trucks", and changing that keeps your dates, even one that has the same number. With 0 trucks, unloading and charges go on, and the day is neither closed nor a lost free day.
+- **The order** has a row for each day from discharge to the last return on which both places are open. Book the trucks there, and clear one date or all of them. Your dates are marked there and on Plate I.
+- **A booking stays on its date** when the ship moves, so Plate III prices the same booking at every delay. One that has no row does nothing, but is kept and listed as unused. Bookings are saved, pinned and swapped with their plan, and a plan that was saved without any still opens.
+- **The advice and Table I compare flat numbers,** without your dates, and measure savings against your plan as it stands. If that beats them all, the advice is to keep it. In a tie, it's the flat number. While you have dates, even unused ones, no row is shown as your plan, and taking a flat number clears them.
+- **Find a cheaper booking** searches for the delay in hand. It replaces all your dates, unused ones too, and nothing else. Every row becomes a date of your own, with just the trucks that will run. If it finds nothing cheaper, it changes nothing. Afterward the plan costs no more than before or than any flat number, and no change to one date makes it cheaper. It may not be the cheapest of all.
+- **Copy the order** copies a line for each day with trips, with the trucks that will run and no prices.
+- **Undo** is offered after a search, and after all your dates are cleared. Like the one for "Back to the sample", it lasts until the next change or reload.
+
 ## How the days are counted
 
 The brief leaves these to the builder, and the page states them too.
@@ -36,11 +38,11 @@ The brief leaves these to the builder, and the page states them too.
 - Days are calendar days, open or closed, and a stay counts both its first day and its last.
 - Demurrage runs from discharge to collection, and detention from collection to empty return, so the day of collection counts for both. Each has its own free days and three bands of rates.
 - All the boxes are discharged on the day that the ship arrives, or on the terminal's next open day.
-- A truck makes one round trip a day, when both the terminal and the warehouse are open. It can take one empty box back and bring one full box out. Each trip is paid for, and an idle truck isn't.
+- A truck makes one round trip a day, when both the terminal and the warehouse are open. It can take one empty box back and bring one full box out. Each trip is paid for, and an idle truck is free, even if it's booked.
 - A box can be unloaded on the day that it's collected, and goes back on a later day. Until it's unloaded, it needs a place in the yard each night, and pays for it.
-- Boxes go in turn, each as early as it can, even where waiting would be cheaper.
+- Boxes go in turn, each as early as the trucks, the warehouse and the yard allow. A box waits for nothing else, even where waiting would be cheaper.
 
-The sample tariff is invented. A batch has up to 40 boxes, and the two places must share at least one open weekday.
+The sample tariff is invented. A batch has up to 40 boxes, a day up to 8 trucks and a ship up to 28 days of delay. The two places must share at least one open weekday.
 
 ## The rules, and how they're kept
 
