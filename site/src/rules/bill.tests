@@ -1,7 +1,7 @@
 import ./charges { for_box }
 import ./model { Ledger }
 import ./plan { sample }
-import ./trials { Trial }
+import ./trials { Trial, march, six_on_tuesday }
 
 test "two trucks leave the boxes to overstay at the terminal" {
   // The pairs leave on days 1, 4, 5, 6, 7, 8 and 11, and the trucks go out on eight days.
@@ -16,6 +16,17 @@ test "collecting early moves the bill from the terminal to the yard" {
     == Amounts { detention: 2 * 6 * 75_00, storage: 2 * 12 * 22_50, haulage: 16 * 110_00 }
   expect bill.running.map(owed => owed.total())
     == [1015_00, 1150_00, 1285_00, 1595_00, 2310_00, 2830_00, 3200_00]
+}
+
+test "six trucks on the last free day save most of the demurrage" {
+  expect Bill(six_on_tuesday()).owed
+    == Amounts { demurrage: 720_00, detention: 600_00, storage: 405_00, haulage: 2200_00 }
+}
+
+test "the charges go on through a day with no trucks" {
+  bill = Bill(sample.with_booking(march(15), 0))
+  expect bill.owed == Amounts { demurrage: 5575_00, detention: 150_00, haulage: 1760_00 }
+  expect bill.schedule.last_day == march(24)
 }
 
 test "any plan gets a bill" (trial: Trial) {

@@ -25,7 +25,7 @@ pub fn by_trucks(plan: Plan) -> List<Fleet> {
 
   List.filled_by(max_trucks, i => Fleet {
     trucks: i + 1,
-    outcomes: by_delay(Plan { ..plan, trucks: i + 1 }),
+    outcomes: by_delay(Plan { ..copy plan, trucks: i + 1 }),
   })
 }
 

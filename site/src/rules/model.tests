@@ -1,6 +1,6 @@
-// A slow, plain version of the rules, written from "How the days are counted" in README.md. It
-// lives through the days one at a time, where the real rules go box by box and band by band. It
-// must call none of their functions, or one slip would change both.
+// A slow, plain version of the rules, written from README.md's words. It lives through the days
+// one at a time, where the real rules go box by box and band by band. It must call none of their
+// functions, or one slip would change both.
 import time
 import ./bill { Amounts }
 import ./calendar { Closures }
@@ -62,15 +62,24 @@ pub fn can_drive(plan: Plan, day: Int) -> Bool {
   not is_closed(plan.calendar.terminal, day) and not is_closed(plan.calendar.warehouse, day)
 }
 
+pub fn trucks_booked(plan: Plan, day: Int) -> Int {
+  for date, trucks in plan.bookings {
+    if date == day { return trucks }
+  }
+
+  plan.trucks
+}
+
 // Moves all that it can on each day.
 fn move_boxes(plan: Plan, discharged: Int) -> List<Container> {
   var collected = List<Int>(), unloaded = List<Int>(), returned = List<Int>()
   var day = discharged
   while returned.size < plan.boxes {
     if can_drive(plan, day) {
-      returned.grow_by(min(plan.trucks, unloaded.size - returned.size), day)
+      trucks = trucks_booked(plan, day)
+      returned.grow_by(min(trucks, unloaded.size - returned.size), day)
       room = plan.yard_places + plan.unloading - (collected.size - unloaded.size)
-      collected.grow_by(min(min(plan.trucks, room), plan.boxes - collected.size), day)
+      collected.grow_by(min(min(trucks, room), plan.boxes - collected.size), day)
     }
 
     if not is_closed(plan.calendar.warehouse, day) {

@@ -32,7 +32,7 @@ pub fn by_delay(plan: Plan) -> List<Outcome> {
       and outcome.lost_days == lost_free_days(Plan { ..plan, delay })
   }
 
-  List.filled_by(max_delay + 1, delay => outcome_of(Plan { ..plan, delay }))
+  List.filled_by(max_delay + 1, delay => outcome_of(Plan { ..copy plan, delay }))
 }
 
 fn outcome_of(plan: Plan) -> Outcome {

@@ -1,7 +1,7 @@
 import ./calendar { Calendar, Closures }
 import ./model { at_every_delay }
 import ./plan { sample }
-import ./trials { Trial }
+import ./trials { Trial, march, six_on_tuesday }
 
 test "the bill climbs as the weekend takes more of the free days" {
   week = by_delay(sample)[..8]
@@ -29,6 +29,15 @@ test "a free day is lost whichever place is closed, and only once if both are" {
   expect lost_free_days(plan) == 3
   plan.calendar.terminal.weekdays.push(:wednesday)
   expect lost_free_days(plan) == 3
+}
+
+test "a day with no trucks isn't a lost free day" {
+  expect lost_free_days(sample.with_booking(march(15), 0)) == 2
+}
+
+test "a booking stays on its date when the ship moves" {
+  costs = totals(by_delay(six_on_tuesday()))
+  expect [0, 4, 5, 8, 9].map(delay => costs[delay]) == [3585_00, 3925_00, 4405_00, 4255_00, 4605_00]
 }
 
 test "each delay has the plain model's bill and lost days" (trial: Trial) {

@@ -14,11 +14,20 @@ pub type Trucks = Int where 1 <= it <= max_trucks
 pub type Unloading = Int where 1 <= it <= max_unloading
 pub type YardPlaces = Int where 0 <= it <= max_boxes
 
+// The trucks go on past the last day on which a ship can be due, and each day that's booked with
+// none puts the end off again. So a booking can be as late as the year 4707, which still leaves the
+// calendar room for every box to go back.
+pub const last_booked_day = 1_000_000
+
+pub type BookedDay = Int where 0 <= it <= last_booked_day
+pub type DayTrucks = Int where 0 <= it <= max_trucks
+
 pub data Plan {
   due: PlanDay,
   delay: Delay,
   boxes: Boxes,
-  trucks: Trucks,
+  trucks: Trucks,  // For each date that has no booking.
+  bookings: Map<BookedDay, DayTrucks> = Map(),
   trip_rate: Rate,
   unloading: Unloading,  // Boxes a day.
   yard_places: YardPlaces,
@@ -38,6 +47,29 @@ pub fn Plan.discharge_day(self) -> Day {
   claim every day in @due + @delay..result { not @calendar.terminal.is_open(day) }
 
   @calendar.first_day_for(:discharging, @arrival())
+}
+
+pub fn Plan.booking_on(self, day: Day) -> DayTrucks? { @bookings.get(try BookedDay.of(day)) }
+
+pub fn Plan.trucks_on(self, day: Day) -> DayTrucks {
+  // The other claims about a day's trucks ask this function, so here is what it has to answer.
+  claim every date, booked in @bookings { date != day or result == booked }
+  claim result == @trucks or any date, _ in @bookings { date == day }
+
+  @booking_on(day) else @trucks
+}
+
+pub fn Plan.with_booking(self, day: BookedDay, trucks: DayTrucks) -> Plan {
+  claim result.booking_on(day) == trucks
+  claim every other: Day {
+    other == day or result.booking_on(other) == @booking_on(other)
+  }
+
+  claim identical(Plan { ..result, bookings: @bookings }, self)
+
+  var plan = self
+  plan.bookings[day] = trucks
+  plan
 }
 
 const good_friday: PlanDay = day_of(2027, 3, 26)

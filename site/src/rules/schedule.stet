@@ -1,6 +1,6 @@
 // When each box is collected, unloaded and returned.
-import ./calendar { Day, days, last_plan_day, latest_start }
-import ./plan { Plan, max_delay }
+import ./calendar { Day, days, latest_start }
+import ./plan { Plan, last_booked_day }
 
 pub type Journey {
   pub readonly discharged: Day,
@@ -25,8 +25,8 @@ pub type Schedule {
   claim every box in @journeys { box.discharged == @first_day and box.returned <= @last_day }
   // The bill stops on the day that the last box is back.
   claim @last_day == (@journeys.last()?.returned else @first_day)
-  // Past the last date that can be closed, the ship waits at most a week and each box adds two.
-  claim @last_day <= last_plan_day + max_delay + 7 + 14 * @journeys.size
+  // Past the last date that can be closed or booked, each box adds at most two weeks.
+  claim @last_day <= last_booked_day + 14 * @journeys.size
   // Nothing moves on a closed day.
   claim @plan.calendar.terminal.is_open(@first_day)
   claim every box in @journeys {
@@ -37,11 +37,15 @@ pub type Schedule {
       and @plan.calendar.terminal.is_open(box.returned)
   }
   // No day's capacity is exceeded.
-  claim every day: Day { @journeys.count(box => box.collected == day) <= @plan.trucks }
+  claim every day: Day {
+    @journeys.count(box => box.collected == day) <= @plan.trucks_on(day)
+  }
   claim every day: Day {
     @journeys.count(box => box.unloaded == day) <= @plan.unloading
   }
-  claim every day: Day { @journeys.count(box => box.returned == day) <= @plan.trucks }
+  claim every day: Day {
+    @journeys.count(box => box.returned == day) <= @plan.trucks_on(day)
+  }
   claim every day: Day {
     @journeys.count(box => box.is_in_yard(day)) <= @plan.yard_places
   }
@@ -71,7 +75,7 @@ spec fn follows(box: Journey, ahead: Journey) -> Bool {
 spec fn cannot_collect(plan: Plan, boxes: [Journey], day: Day) -> Bool {
   is_yard_full = boxes.count(box => box.is_in_yard(day)) >= plan.yard_places
   is_either_closed(plan, day)
-    or boxes.count(box => box.collected == day) >= plan.trucks
+    or boxes.count(box => box.collected == day) >= plan.trucks_on(day)
     or (is_yard_full and cannot_unload(plan, boxes, day))
 }
 
@@ -81,11 +85,18 @@ spec fn cannot_unload(plan: Plan, boxes: [Journey], day: Day) -> Bool {
 }
 
 spec fn cannot_return(plan: Plan, boxes: [Journey], day: Day) -> Bool {
-  is_either_closed(plan, day) or boxes.count(box => box.returned == day) >= plan.trucks
+  is_either_closed(plan, day) or boxes.count(box => box.returned == day) >= plan.trucks_on(day)
 }
 
 spec fn is_either_closed(plan: Plan, day: Day) -> Bool {
   not plan.calendar.terminal.is_open(day) or not plan.calendar.warehouse.is_open(day)
+}
+
+// A day after `day` that's sure to be open and to have trucks, so that no search goes past it.
+spec fn free_day_after(plan: Plan, day: Int) -> Int {
+  require day <= latest_start
+
+  plan.calendar.open_day_after(max(day, last_booked_day))
 }
 
 // Books the boxes in turn, each on the earliest days that those before it have left free.
@@ -113,7 +124,7 @@ fn Schedule.book_next(edit self) {
 // The days on which to collect a box and to unload it. It stays at the terminal until there's a
 // truck for it, and a place in the yard for any nights that it would then have to wait.
 fn Schedule.find_delivery(self) -> (Day, Day) {
-  claim @first_day <= result.0 <= result.1 <= @plan.calendar.open_day_after(@last_day)
+  claim @first_day <= result.0 <= result.1 <= free_day_after(@plan, @last_day)
   claim @has_room_to(:collect, result.0) and @has_room_to(:unload, result.1)
   claim every day in result.0..result.1 { @boxes_in_yard(day) < @plan.yard_places }
   claim every box in @journeys { box.collected <= result.0 and box.unloaded <= result.1 }
@@ -124,8 +135,8 @@ fn Schedule.find_delivery(self) -> (Day, Day) {
   var collected = @journeys.last()?.collected else @first_day
   var unloaded = @journeys.last()?.unloaded else @first_day
   loop {
-    decreases @plan.calendar.open_day_after(@last_day) - collected
-    invariant max(collected, unloaded) <= @plan.calendar.open_day_after(@last_day)
+    decreases free_day_after(@plan, @last_day) - collected
+    invariant max(collected, unloaded) <= free_day_after(@plan, @last_day)
     invariant every box in @journeys { box.collected <= collected and box.unloaded <= unloaded }
     invariant every day in @first_day..collected { cannot_collect(@plan, @journeys, day) }
     invariant every day in collected..unloaded { cannot_unload(@plan, @journeys, day) }
@@ -141,16 +152,16 @@ type Move = collect | unload | send_back
 
 fn Schedule.first_day_to(self, move: Move, from: Day) -> Day {
   proved require from <= latest_start
-  claim result <= @plan.calendar.open_day_after(max(from - 1, @last_day))
+  claim result <= free_day_after(@plan, max(from - 1, @last_day))
   claim result >= from and @has_room_to(move, result)
   claim every day in from..result { not @has_room_to(move, day) }
 
   // Nothing is booked after the last day, so an open day then is sure to have room.
-  prove @has_room_to(move, @plan.calendar.open_day_after(max(from - 1, @last_day)))
+  prove @has_room_to(move, free_day_after(@plan, max(from - 1, @last_day)))
 
   var day = from
   while not @has_room_to(move, day) {
-    invariant day <= @plan.calendar.open_day_after(max(from - 1, @last_day))
+    invariant day <= free_day_after(@plan, max(from - 1, @last_day))
 
     day += 1
   }
@@ -160,9 +171,9 @@ fn Schedule.first_day_to(self, move: Move, from: Day) -> Day {
 
 fn Schedule.has_room_to(self, move: Move, day: Day) -> Bool {
   match move {
-    :collect => @plan.calendar.allows(:hauling, day) and @collections(day) < @plan.trucks
+    :collect => @plan.calendar.allows(:hauling, day) and @collections(day) < @plan.trucks_on(day)
     :unload => @plan.calendar.allows(:unloading, day) and @unloadings(day) < @plan.unloading
-    :send_back => @plan.calendar.allows(:hauling, day) and @returns(day) < @plan.trucks
+    :send_back => @plan.calendar.allows(:hauling, day) and @returns(day) < @plan.trucks_on(day)
   }
 }
 
@@ -192,7 +203,7 @@ pub fn Schedule.boxes_in_yard(self, day: Day) -> Int { @journeys.count(box => bo
 
 // One round trip can take an empty box back and bring a full one out.
 pub fn Schedule.trips(self, day: Day) -> Int {
-  claim result <= @plan.trucks
+  claim result <= @plan.trucks_on(day)
 
   max(@collections(day), @returns(day))
 }

@@ -1,7 +1,7 @@
 import ./calendar { date_of }
 import ./model { Ledger }
 import ./plan { sample }
-import ./trials { Trial }
+import ./trials { Trial, march }
 
 // Each box's days of collection, unloading and return, as days of the month.
 fn dates(plan: Plan) -> List<Text> {
@@ -28,6 +28,16 @@ test "a ship that comes on Good Friday is discharged on Saturday, and its box wa
   plan = Plan { ..sample, boxes: 1, delay: 18 }
   expect date_of(plan.discharge_day()).day == 27
   expect dates(plan) == ["30 30 31"]
+}
+
+test "a date's own trucks limit its returns as well as its collections" {
+  plan = Plan { ..sample, boxes: 4 }.with_booking(march(15), 1)
+  expect dates(plan) == ["12 12 15", "12 12 16", "15 15 16", "16 16 17"]
+}
+
+test "unloading goes on through a day with no trucks" {
+  plan = Plan { ..sample, boxes: 3, trucks: 3 }.with_booking(march(15), 0)
+  expect dates(plan) == ["12 12 16", "12 12 16", "12 15 16"]
 }
 
 test "every box moves as early as it can" (trial: Trial) {

@@ -1,13 +1,18 @@
 // Generated plans for the tests.
 import random
 import ./calendar { Calendar, Closures, PlanDay, Weekday, day_of }
-import ./plan { Plan }
+import ./plan { DayTrucks, Plan, sample }
 import ./tariff { Tariff }
 
 type Offset = Int where 0 <= it <= 60
 
-// A generated date is seldom near the ship's, so a trial adds closed dates that are.
-pub type Trial { base: Plan, terminal_closed: List<Offset>, warehouse_closed: List<Offset> }
+// A generated date is seldom near the ship's, so a trial adds closed and booked dates that are.
+pub type Trial {
+  base: Plan,
+  terminal_closed: List<Offset>,
+  warehouse_closed: List<Offset>,
+  booked: List<(Offset, DayTrucks)>,
+}
 
 pub fn Trial.plan(self) -> Plan {
   var plan = copy @base
@@ -15,8 +20,14 @@ pub fn Trial.plan(self) -> Plan {
   plan.calendar.warehouse.dates += @warehouse_closed.filter_map(
     days => PlanDay.of(@base.due + days)
   )
+  for (days, trucks) in @booked { plan.bookings[@base.due + days] = trucks }
   plan
 }
+
+pub fn march(day: Int) -> Int { day_of(2027, 3, day) }
+
+// The sample, with six trucks on its last free day.
+pub fn six_on_tuesday() -> Plan { sample.with_booking(march(16), 6) }
 
 // A page test can only afford a few plans, and generated ones lean toward zeros. These are spread
 // evenly, with bands that are short enough for a box to reach them all.
@@ -40,6 +51,16 @@ pub fn random_plan(seed: Int) -> Plan {
       warehouse: random_closures(edit rng, due, shared),
     },
   }
+}
+
+// A random plan in which about a third of the dates have trucks of their own.
+pub fn random_booked_plan(seed: Int) -> Plan {
+  var plan = random_plan(seed), rng = random.new(seed + 1)
+  for day in plan.due..plan.due + 60 {
+    if rng.below(3) == 0 { plan.bookings[day] = rng.below(9) }
+  }
+
+  plan
 }
 
 fn random_tariff(edit rng: random.Rng) -> Tariff {
