@@ -1,28 +1,45 @@
 // The forwarder's answer: how many trucks to book.
-import ./rules/fleets { Fleet, cheapest, in_use, wins }
-import ./rules/plan { Plan, max_trucks }
+import ./rules/bill { Bill }
+import ./rules/fleets { Fleet, cheapest, wins }
+import ./rules/plan { max_trucks }
 import ./words { lateness, money, truck_count }
 
-pub view Advice(plan: Plan, fleets: [Fleet], on.book: Int) {
-  best = cheapest(fleets, plan.delay)
-  saving = in_use(fleets, plan).total(plan.delay) - best.total(plan.delay)
+pub view Advice(bill: Bill, fleets: [Fleet], on.book: Int) {
+  // The button goes once it's pressed, so the focus needs somewhere else to be.
+  fn accept(trucks: Int) {
+    on.book(trucks)
+    Window.focus("advice")
+  }
 
-  <p id="advice">
-    <strong>"Book {truck_count(best.trucks)}. "</strong>
+  plan = bill.schedule.plan
+  best = cheapest(fleets, plan.delay)
+  saving = bill.total() - best.total(plan.delay)
+  is_flat = plan.bookings.is_empty()
+  is_taken = is_flat and best.trucks == plan.trucks
+
+  <p id="advice" tabindex="-1">
+    <strong>
+      if saving < 0 { "Keep your booking. " } else { "Book {truck_count(best.trucks)}. " }
+    </strong>
     "With the ship {lateness(plan.delay)}, "
-    if best.trucks == plan.trucks {
+    if saving < 0 {
+      "it beats the best flat number, {truck_count(best.trucks)}, by {money(-saving)}. "
+    } else if is_taken {
       "no other number up to {max_trucks} costs less. "
-    } else if saving == 0 {
+    } else if saving > 0 {
+      "that saves {money(saving)}. "
+    } else if is_flat {
       "that costs the same as {plan.trucks}. "
     } else {
-      "that saves {money(saving)}. "
+      "that costs the same as your booking. "
     }
     <a href="#trucks">
       "Of 1 to {max_trucks} trucks, "
-      "it’s cheapest on {wins(best, fleets)} of {best.outcomes.size} arrival days."
+      if saving < 0 { "{best.trucks} is " } else { "it’s " }
+      "cheapest on {wins(best, fleets)} of {best.outcomes.size} arrival days."
     </a>
   </p>
-  <button class="primary" disabled={best.trucks == plan.trucks} on.click={on.book(best.trucks)}>
-    "Use {truck_count(best.trucks)}"
-  </button>
+  if saving >= 0 and not is_taken {
+    <button class="primary" on.click={accept(best.trucks)}>"Use {truck_count(best.trucks)}"</button>
+  }
 }

@@ -1,5 +1,8 @@
-import test_tabs { css, open_tab }
-import ./reading { enter, text_of, total_of }
+import test_tabs { css, open_tab, wait }
+import ./figures { open_plan }
+import ./reading { enter, parts_of, plate_totals, text_of, total_of }
+import ./rules/plan { sample }
+import ./rules/trials { march, six_on_tuesday }
 
 with test_tabs
 
@@ -9,7 +12,8 @@ test "following the advice saves what it says" {
     == "Book 3 trucks. With the ship 4 days late, that saves $865.00. "
       + "Of 1 to 8 trucks, it’s cheapest on 25 of 29 arrival days."
   tab.click("Use 3 trucks")
-  expect total_of(tab) == "$4,210.00" and tab.is_disabled("Use 3 trucks")
+  expect total_of(tab) == "$4,210.00" and not tab.is_visible("Use 3 trucks")
+  expect tab.is_focused(css("#advice"))
   expect tab.has_text(css("#advice"), "no other number up to 8 costs less")
   enter(tab, "Days the ship is late", "17")
   expect text_of(tab, "#advice")
@@ -35,4 +39,63 @@ test "the advice doesn't speak for numbers of trucks that weren't tried" {
   tab.click("Use 8 trucks")
   expect total_of(tab) == "$8,160.00"
   expect tab.has_text(css("#advice"), "no other number up to 8 costs less")
+}
+
+test "a booking that beats every flat number is to be kept, and is no row of Table I" {
+  tab = open_plan(six_on_tuesday())
+  expect plate_totals(tab) == List.filled(3, "$3,925.00")
+  expect parts_of(tab) == "$720.00 | $600.00 | $405.00 | $2,200.00"
+  expect text_of(tab, "#advice")
+    == "Keep your booking. With the ship 4 days late, it beats the best flat number, 3 trucks, "
+      + "by $285.00. Of 1 to 8 trucks, 3 is cheapest on 25 of 29 arrival days."
+  expect not tab.is_visible("Use 3 trucks")
+  expect tab.texts(css("#trucks tbody tr > :nth-child(2)"))[1..3] == ["$5,075.00", "$4,210.00"]
+  expect tab.count(css("#trucks [aria-pressed=true]")) == 0
+}
+
+test "taking a flat number from Table I clears the dates, and can be undone" {
+  tab = open_plan(six_on_tuesday())
+  tab.click("3 trucks")
+  expect total_of(tab) == "$4,210.00" and text_of(tab, "#trucks [aria-pressed=true]") == "3 trucks"
+  wait(5m)
+  tab.click("Undo")
+  expect total_of(tab) == "$3,925.00" and not tab.is_visible("Undo")
+  expect tab.value(css("input[aria-label=Trucks]")) == "2"
+}
+
+test "typing a number of trucks keeps the dates" {
+  tab = open_plan(six_on_tuesday())
+  enter(tab, "Trucks", "3")
+  expect total_of(tab) == "$4,242.50"
+  expect tab.has_text(
+    css("#advice"),
+    "Book 3 trucks. With the ship 4 days late, that saves $32.50.",
+  )
+  tab.click("Use 3 trucks")
+  expect total_of(tab) == "$4,210.00"
+}
+
+test "the saving is measured against the plan with its dates" {
+  tab = open_plan(sample.with_booking(march(15), 0))
+  expect total_of(tab) == "$7,485.00"
+  expect tab.has_text(
+    css("#advice"),
+    "Book 3 trucks. With the ship 4 days late, that saves $3,275.00.",
+  )
+}
+
+test "a booking that only ties with a flat number isn't said to win" {
+  tab = open_plan(sample.flat(3).with_booking(march(16), 3))
+  expect tab.has_text(css("#advice"), "that costs the same as your booking.")
+  expect tab.is_visible("Use 3 trucks")
+}
+
+test "the offer to bring the dates back ends for good with the next change" {
+  tab = open_plan(six_on_tuesday())
+  tab.click("3 trucks")
+  expect tab.is_visible("Undo")
+  tab.click("4 trucks")
+  expect not tab.is_visible("Undo")
+  tab.click("3 trucks")
+  expect not tab.is_visible("Undo")
 }

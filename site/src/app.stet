@@ -13,12 +13,12 @@ import ./plates/ribbons { Ribbons }
 import ./plates/scale { Columns, Timeline }
 import ./reckoning { Reckoning }
 import ./rules/bill { Bill }
-import ./rules/fleets { by_trucks, in_use, terms_of }
+import ./rules/fleets { by_trucks, in_use, on_time, terms_of }
 import ./rules/outlook { by_delay }
-import ./rules/plan { Plan, sample }
+import ./rules/plan { Plan, Trucks, sample }
 import ./tables/timetable { Timetable }
 import ./tables/trucks { TruckTable }
-import ./words { money }
+import ./words { money, truck_count }
 
 live saved_plan = storage.slot("plan", sample)
 live tab_plan = storage.slot("tab-plan", sample, area: :tab)
@@ -40,14 +40,15 @@ live bill = Bill(@plan)
 
 live terms = terms_of(@plan)
 live fleets = by_trucks(@terms)
-live outcomes = in_use(@fleets, @plan).outcomes
+live plan_on_time = on_time(@plan)
+live outcomes = in_use(@fleets, @plan_on_time)
 
 live pinned_bill = @pinned.map(other => Bill(other))
 live pinned_outcomes = @pinned.map(other => by_delay(other)) else []
 
 // No proof says that the rules are handed the right plan, so page tests check it after each event.
 tested claim @bill.schedule.plan == @plan and @outcomes[@plan.delay].owed == @bill.owed
-tested claim Plan { ..@terms, delay: @plan.delay, trucks: @plan.trucks } == @plan
+tested claim Plan { ..@terms, delay: @plan.delay, trucks: @plan.trucks, bookings: @plan.bookings } == @plan
 
 tested claim if @pinned_bill is some(other) {
   @pinned == other.schedule.plan and @pinned_outcomes[other.schedule.plan.delay].owed == other.owed
@@ -57,6 +58,32 @@ tested claim if @pinned_bill is some(other) {
 live timeline = Timeline {
   first_day: @bill.schedule.first_day,
   columns: Columns { count: max(@bill.running.size, @pinned_bill?.running.size else 0) },
+}
+
+// A change that took the forwarder's dates away, and what she's told about it.
+data Rebooking { before: Plan, news: Text }
+
+var rebooking: Rebooking? = none
+
+fn rebook(after: Plan, news: Str) {
+  @rebooking = Rebooking { before: @plan, news }
+  @plan = after
+}
+
+// The offer ends with the next change, which Undo would otherwise lose.
+task offer_undo {
+  restart on @plan
+
+  change = @rebooking.take() else return
+  if await toasts.show_with_button(change.news, "Undo", duration: 0s) { @plan = change.before }
+}
+
+fn book_flat(trucks: Trucks) {
+  if @plan.bookings.is_empty() {
+    @plan.trucks = trucks
+  } else {
+    rebook(@plan.flat(trucks), "Your dates are cleared, and every day has {truck_count(trucks)}.")
+  }
 }
 
 fn swap() {
@@ -86,7 +113,7 @@ view Page() {
     <main>
       <Reckoning bill={@bill} pinned={@pinned_bill}/>
       <div class="notice">
-        <Advice plan={@plan} fleets={@fleets} on.book={@plan.trucks = value}/>
+        <Advice bill={@bill} fleets={@fleets} on.book={book_flat(value)}/>
         <button id="pin" on.click={@saved_pin.set(@plan)}>
           <Icon name={icons.pin}/>
           if @pinned is none { "Pin this plan" } else { "Pin this instead" }
@@ -116,7 +143,7 @@ view Page() {
         />
       </div>
       <div class="appendix">
-        <TruckTable plan={@plan} fleets={@fleets} on.book={@plan.trucks = value}/>
+        <TruckTable plan={@plan} fleets={@fleets} on.book={book_flat(value)}/>
         <Timetable schedule={@bill.schedule}/>
         <Notes/>
       </div>

@@ -7,7 +7,7 @@ import ./rules/calendar { Calendar, Closures, PlanDay, day_of }
 import ./rules/model { Ledger, at_every_delay, can_drive, sum_of }
 import ./rules/plan { Plan }
 import ./rules/tariff { Tariff }
-import ./rules/trials { extreme_plan, random_plan }
+import ./rules/trials { extreme_plan, random_booked_plan, random_plan }
 
 with test_tabs
 
@@ -190,7 +190,7 @@ fn expect_delays(tab: BrowserTab, plan: Plan) {
 }
 
 fn expect_trucks(tab: BrowserTab, plan: Plan) {
-  fleets = List.filled_by(8, i => at_every_delay(Plan { ..plan, trucks: i + 1 }))
+  fleets = List.filled_by(8, i => at_every_delay(Plan { ..plan, trucks: i + 1, bookings: Map() }))
   least = List.filled_by(29, delay => fleets.map(fleet => fleet[delay].total()).sorted()[0])
   for i, fleet in fleets {
     owed = fleet[plan.delay].owed()
@@ -203,13 +203,15 @@ fn expect_trucks(tab: BrowserTab, plan: Plan) {
 
   best = fleets.find_where(fleet => fleet[plan.delay].total() == least[plan.delay])
     else panic("one fleet costs the least")
-  expect text_of(tab, "#advice").starts_with("Book {best + 1} truck")
   saving = Ledger(plan).total() - least[plan.delay]
+  expect text_of(tab, "#advice").starts_with("Book {best + 1} truck") == (saving >= 0)
+  expect text_of(tab, "#advice").starts_with("Keep your booking.") == (saving < 0)
+  expect tab.has_text(css("#advice"), ", by {dollars(saving.abs())}.") == (saving < 0)
   expect tab.has_text(css("#advice"), "that saves {dollars(saving)}.") == (saving > 0)
 
   // Whatever it calls cheapest, it says among which numbers.
   expect tab.has_text(css("#advice"), "no other number up to {fleets.size} costs less")
-    == (best + 1 == plan.trucks)
+    == (best + 1 == plan.trucks and plan.bookings.is_empty())
   days = List.filled_by(29, delay => fleets[best][delay].total() == least[delay]).count(it => it)
   expect text_of(tab, "#advice a")
     == "Of 1 to {fleets.size} trucks, it’s cheapest on {days} of 29 arrival days."
@@ -245,6 +247,12 @@ test "the page has the model's figures for a plan that shares nothing with the s
 test "the page has the model's figures for random plans" {
   set_time_limit(120s)
   plan = random_plan(each(0..16))
+  expect_figures(open_plan(plan), plan)
+}
+
+test "the page has the model's figures for random plans with bookings" {
+  set_time_limit(120s)
+  plan = random_booked_plan(each(20..26))
   expect_figures(open_plan(plan), plan)
 }
 

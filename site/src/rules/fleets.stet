@@ -1,4 +1,4 @@
-// What a plan would cost with each number of trucks.
+// What a plan would cost with each flat number of trucks, and none of its bookings.
 import ./bill { Bill }
 import ./outlook { Outcome, by_delay, totals }
 import ./plan { Delay, Plan, Trucks, max_delay, max_trucks }
@@ -20,34 +20,34 @@ pub fn by_trucks(plan: Plan) -> List<Fleet> {
   claim terminates
   claim result.size == max_trucks
   claim every i, fleet in result {
-    fleet.trucks == i + 1 and fleet.outcomes == by_delay(Plan { ..plan, trucks: fleet.trucks })
+    fleet.trucks == i + 1 and fleet.outcomes == by_delay(plan.flat(fleet.trucks))
   }
 
-  List.filled_by(max_trucks, i => Fleet {
-    trucks: i + 1,
-    outcomes: by_delay(Plan { ..copy plan, trucks: i + 1 }),
-  })
+  List.filled_by(max_trucks, i => Fleet { trucks: i + 1, outcomes: by_delay(plan.flat(i + 1)) })
 }
 
 // The fleets cover every delay and every number of trucks, so they depend only on the rest of a
 // plan. The page works them out from that, and trying another delay or truck needs no new sums.
-pub fn terms_of(plan: Plan) -> Plan { Plan { ..plan, delay: 0, trucks: 1 } }
+pub fn terms_of(plan: Plan) -> Plan { on_time(plan).flat(1) }
 
-pub fn in_use(fleets: [Fleet], plan: Plan) -> read Fleet { fleets[plan.trucks - 1] }
+pub fn on_time(plan: Plan) -> Plan { Plan { ..plan, delay: 0 } }
+
+// The plan's own outcomes. Unless it has bookings, a fleet has them already.
+pub fn in_use(fleets: [Fleet], plan: Plan) -> List<Outcome> {
+  if plan.bookings.is_empty() { fleets[plan.trucks - 1].outcomes } else { by_delay(plan) }
+}
 
 pub proof fn the_terms_give_the_same_fleets(plan: Plan, trucks: Trucks) {
   claim if by_trucks(terms_of(plan)) returns fleets {
-    if by_delay(Plan { ..plan, trucks }) returns outcomes {
-      fleets[trucks - 1].outcomes == outcomes
-    }
+    if by_delay(plan.flat(trucks)) returns outcomes { fleets[trucks - 1].outcomes == outcomes }
   }
 }
 
-// Plates I and II show the bill. Plate III, the advice and Table I show the fleets.
+// Plates I and II show the bill, and Plate III shows the outcomes in use.
 pub proof fn the_fleets_agree_with_the_bill(plan: Plan) {
   claim if Bill(plan) returns bill {
     if by_trucks(terms_of(plan)) returns fleets {
-      in_use(fleets, plan).outcomes[plan.delay].owed == bill.owed
+      if in_use(fleets, on_time(plan)) returns outcomes { outcomes[plan.delay].owed == bill.owed }
     }
   }
 }
@@ -66,14 +66,14 @@ pub fn cheapest(fleets: [Fleet], delay: Delay) -> read Fleet {
 }
 
 // The total that the advice compares for a number of trucks is the bill for booking them.
-pub proof fn the_advice_compares_bills(plan: Plan) {
-  claim if Bill(plan).total() returns billed {
+pub proof fn the_advice_compares_bills(plan: Plan, trucks: Trucks) {
+  claim if Bill(plan.flat(trucks)).total() returns billed {
     if by_trucks(terms_of(plan)) returns fleets {
-      if in_use(fleets, plan).total(plan.delay) returns compared { compared == billed }
+      if fleets[trucks - 1].total(plan.delay) returns compared { compared == billed }
     }
   }
 
-  the_fleets_agree_with_the_bill(plan)
+  the_fleets_agree_with_the_bill(plan.flat(trucks))
 }
 
 // On how many of the possible delays no other fleet costs less than this one.

@@ -19,7 +19,8 @@ test "the advice and the table's last two columns follow from the plain model" (
   plan = trial.plan()
   costs = List.filled_by(
     8,
-    i => at_every_delay(Plan { ..plan, trucks: i + 1 }).map(ledger => ledger.total()),
+    i => at_every_delay(Plan { ..plan, trucks: i + 1, bookings: Map() })
+      .map(ledger => ledger.total()),
   )
   least = List.filled_by(29, delay => costs.map(row => row[delay]).sorted()[0])
   fleets = by_trucks(plan)

@@ -72,6 +72,13 @@ pub fn Plan.with_booking(self, day: BookedDay, trucks: DayTrucks) -> Plan {
   plan
 }
 
+// The plan with one number of trucks for every day.
+pub fn Plan.flat(self, trucks: Trucks) -> Plan {
+  claim every day: Day { result.trucks_on(day) == trucks }
+
+  Plan { ..self, trucks, bookings: Map() }
+}
+
 const good_friday: PlanDay = day_of(2027, 3, 26)
 const easter_monday: PlanDay = day_of(2027, 3, 29)
 

@@ -60,7 +60,7 @@ pub view TruckTable(plan: Plan, fleets: [Fleet], on.book: Int) {
         match field {
           "trucks" => <button
             class="plain"
-            aria-pressed={row.trucks == plan.trucks}
+            aria-pressed={row.trucks == plan.trucks and plan.bookings.is_empty()}
             on.click={on.book(row.trucks)}
           >
             {truck_count(row.trucks)}
@@ -76,6 +76,9 @@ pub view TruckTable(plan: Plan, fleets: [Fleet], on.book: Int) {
     <p class="caption">
       "The charges are for a ship that’s {lateness(plan.delay)}, and the hand points to the least. "
       "The last two columns look over every delay from 0 to {max_delay} days."
+      if not plan.bookings.is_empty() {
+        " The rows leave out your own dates, and choosing one clears them."
+      }
     </p>
   </Plate>
 }
