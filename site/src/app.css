@@ -28,7 +28,7 @@ main { display: flex; flex-direction: column; gap: 0.7rem; padding: 0.8rem 1.1re
 }
 
 .appendix { display: flex; flex-direction: column; gap: 0.7rem; }
-.running-total { display: none; }
+.particulars :global(.running-total) { display: none; }
 
 /* In one column, the plates come before the finer controls, which carry the total with them. */
 @media (max-width: 56rem), print {
@@ -36,16 +36,5 @@ main { display: flex; flex-direction: column; gap: 0.7rem; padding: 0.8rem 1.1re
   .margin, main { display: contents; }
   .particulars { order: 1; }
   .appendix { order: 2; }
-
-  .running-total {
-    display: block;
-    position: sticky;
-    top: 0;
-    z-index: 1;
-    margin: 0 0 0.6rem;
-    padding: 0.4rem;
-    background: var(--ink);
-    color: var(--plate);
-    text-align: center;
-  }
+  .particulars :global(.running-total) { display: block; }
 }

@@ -11,14 +11,15 @@ import ./plates/inks { Inks }
 import ./plates/mounting { Mounting }
 import ./plates/ribbons { Ribbons }
 import ./plates/scale { Columns, Timeline }
-import ./reckoning { Reckoning }
+import ./reckoning { Reckoning, RunningTotal }
 import ./rules/bill { Bill }
 import ./rules/fleets { by_trucks, in_use, on_time, terms_of }
 import ./rules/outlook { by_delay }
 import ./rules/plan { Plan, Trucks, sample }
+import ./tables/order { Order }
 import ./tables/timetable { Timetable }
 import ./tables/trucks { TruckTable }
-import ./words { money, truck_count }
+import ./words { truck_count }
 
 live saved_plan = storage.slot("plan", sample)
 live tab_plan = storage.slot("tab-plan", sample, area: :tab)
@@ -104,9 +105,7 @@ view Page() {
       <Masthead boxes={@plan.boxes}/>
       <Suppositions plan={edit @plan}/>
       <div class="particulars">
-        <p class="running-total" aria-hidden="true">
-          "This plan costs " <b>{money(@bill.total())}</b>
-        </p>
+        <RunningTotal bill={@bill}/>
         <Particulars plan={edit @plan}/>
       </div>
     </div>
@@ -143,6 +142,7 @@ view Page() {
         />
       </div>
       <div class="appendix">
+        <Order bill={@bill} plan={edit @plan}/>
         <TruckTable plan={@plan} fleets={@fleets} on.book={book_flat(value)}/>
         <Timetable schedule={@bill.schedule}/>
         <Notes/>

@@ -4,7 +4,7 @@ import test_tabs { BrowserTab, css, open_blank_tab }
 import time
 import ./reading { extent_of, number_of, plate_totals, text_of }
 import ./rules/calendar { Calendar, Closures, PlanDay, day_of }
-import ./rules/model { Ledger, at_every_delay, can_drive, sum_of }
+import ./rules/model { Ledger, at_every_delay, can_drive, sum_of, trucks_booked }
 import ./rules/plan { Plan }
 import ./rules/tariff { Tariff }
 import ./rules/trials { extreme_plan, random_booked_plan, random_plan }
@@ -228,6 +228,22 @@ fn expect_timetable(tab: BrowserTab, ledger: Ledger) {
   expect tab.texts(css("#timetable tbody tr:not([aria-hidden]) > *")) == cells
 }
 
+fn expect_order(tab: BrowserTab, plan: Plan, ledger: Ledger) {
+  var cells = List<Text>(), own = List<Text>()
+  for entry in ledger.entries.filter(entry => can_drive(plan, entry.day)) {
+    day = day_text(entry.day)
+    out = ledger.boxes.count(box => box.collected == entry.day)
+    back = ledger.boxes.count(box => box.returned == entry.day)
+    cells += [day, "{out}", "{back}", "{entry.trips}"]
+    if plan.bookings.has(entry.day) { own.push(day) }
+    expect tab.value(css("input[aria-label='Trucks on {day}']"))
+      == "{trucks_booked(plan, entry.day)}"
+  }
+
+  expect tab.texts(css("#order tbody tr:not([aria-hidden]) > :not(:has(input))")) == cells
+  expect tab.texts(css("#order .own")) == own
+}
+
 pub fn expect_figures(tab: BrowserTab, plan: Plan) {
   ledger = Ledger(plan)
   expect_totals(tab, ledger)
@@ -237,6 +253,7 @@ pub fn expect_figures(tab: BrowserTab, plan: Plan) {
   expect_delays(tab, plan)
   expect_trucks(tab, plan)
   expect_timetable(tab, ledger)
+  expect_order(tab, plan, ledger)
 }
 
 test "the page has the model's figures for a plan that shares nothing with the sample" {

@@ -16,3 +16,14 @@ dd { margin: 0; line-height: 1.2; }
   .total { grid-column: 1 / -1; text-align: center; }
   .total dt { justify-content: center; }
 }
+
+.running-total {
+  position: sticky;
+  top: 0;
+  z-index: 3;
+  margin: 0 0 0.6rem;
+  padding: 0.4rem;
+  background: var(--ink);
+  color: var(--plate);
+  text-align: center;
+}

@@ -36,3 +36,8 @@ pub view Reckoning(bill: Bill, pinned: Bill?) {
     </dl>
   </section>
 }
+
+// The total again, which stays in sight while the controls beside it are scrolled.
+pub view RunningTotal(bill: Bill) {
+  <p class="running-total" aria-hidden="true">"This plan costs " <b>{money(bill.total())}</b></p>
+}

@@ -7,11 +7,12 @@ fieldset {
   border: 0;
   border-top: 1px solid var(--ink);
   font-size: 0.94rem;
-  --field-height: 1.7rem;
 }
 
+fieldset, .stepper { --field-height: 1.7rem; }
+
 @media (pointer: coarse) {
-  fieldset { --field-height: 2.4rem; font-size: 1rem; }
+  fieldset, .stepper { --field-height: 2.4rem; font-size: 1rem; }
 }
 
 legend { float: none; width: auto; margin: 0 auto; padding: 0 0.6rem; }
@@ -29,9 +30,9 @@ fieldset :global(.line) { display: flex; align-items: baseline; gap: 0.3rem; }
 fieldset :global(.leader) { flex: 1; border-bottom: 1px dotted var(--faded-ink); }
 fieldset :global(small) { color: var(--faded-ink); font-size: 0.84rem; font-style: italic; line-height: 1.25; }
 fieldset :global(input[type="date"]) { width: 9.2rem; }
-fieldset :global(input) { padding: 0 0.35rem; background: var(--plate); }
+fieldset :global(input), .count { padding: 0 0.35rem; background: var(--plate); }
 
-fieldset :global(input), fieldset :global(button) {
+fieldset :global(input), fieldset :global(button), .stepper > * {
   height: var(--field-height);
   min-height: 0;
   border-color: var(--faded-ink);

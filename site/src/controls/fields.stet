@@ -39,24 +39,29 @@ pub view CountField(name: Str, count: Int, low: Int, high: Int, on.change: Int) 
 
 pub view Stepper(name: Str, count: Int, low: Int, high: Int, on.change: Int) {
   <Line label={name}>
-    <span class="stepper">
-      <button
-        aria-label="{name}: one fewer"
-        disabled={count <= low}
-        on.click={on.change(count - 1)}
-      >
-        "−"
-      </button>
-      <CountField name={name} count={count} low={low} high={high} on.change={on.change(value)}/>
-      <button
-        aria-label="{name}: one more"
-        disabled={count >= high}
-        on.click={on.change(count + 1)}
-      >
-        "+"
-      </button>
-    </span>
+    <Counter name={name} count={count} low={low} high={high} on.change={on.change(value)}/>
   </Line>
+}
+
+// A count between the buttons that lower it and raise it.
+pub view Counter(name: Str, count: Int, low: Int, high: Int, on.change: Int) {
+  <span class="stepper">
+    <button
+      aria-label="{name}: one fewer"
+      disabled={count <= low}
+      on.click={on.change(count - 1)}
+    >
+      "−"
+    </button>
+    <CountField name={name} count={count} low={low} high={high} on.change={on.change(value)}/>
+    <button
+      aria-label="{name}: one more"
+      disabled={count >= high}
+      on.click={on.change(count + 1)}
+    >
+      "+"
+    </button>
+  </span>
 }
 
 pub view RateField(name: Str, edit rate: Rate) {
