@@ -242,6 +242,7 @@ fn expect_order(tab: BrowserTab, plan: Plan, ledger: Ledger) {
 
   expect tab.texts(css("#order tbody tr:not([aria-hidden]) > :not(:has(input))")) == cells
   expect tab.texts(css("#order .own")) == own
+  expect tab.count(css("#unused li")) == plan.bookings.size - own.size
 }
 
 pub fn expect_figures(tab: BrowserTab, plan: Plan) {

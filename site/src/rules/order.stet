@@ -2,7 +2,7 @@
 import fields
 import ./calendar { Day }
 import ./owing { batch_owes }
-import ./plan { DayTrucks }
+import ./plan { BookedDay, DayTrucks }
 import ./schedule { Schedule }
 
 pub data OrderDay { day: Day, booked: DayTrucks, full_out: Int, empty_back: Int, trips: Int }
@@ -47,4 +47,14 @@ pub fn order_for(schedule: Schedule) -> List<OrderDay> {
     empty_back: schedule.returns(day),
     trips: schedule.trips(day),
   })
+}
+
+// The booked dates that have no row in the order.
+pub fn unused_dates(schedule: Schedule) -> List<BookedDay> {
+  claim every day: BookedDay {
+    result.has(day) == (schedule.plan.bookings.has(day) and not hauling_days(schedule).has(day))
+  }
+
+  used = hauling_days(schedule)
+  schedule.plan.bookings.keys().filter(day => not used.has(day)).sorted()
 }

@@ -72,6 +72,16 @@ pub fn Plan.with_booking(self, day: BookedDay, trucks: DayTrucks) -> Plan {
   plan
 }
 
+pub fn Plan.without_booking(self, day: BookedDay) -> Plan {
+  claim result.booking_on(day) is none
+  claim every other: Day { other == day or result.booking_on(other) == @booking_on(other) }
+  claim identical(Plan { ..result, bookings: @bookings }, self)
+
+  var plan = self
+  plan.bookings.swap_remove(day)
+  plan
+}
+
 // The plan with one number of trucks for every day.
 pub fn Plan.flat(self, trucks: Trucks) -> Plan {
   claim every day: Day { result.trucks_on(day) == trucks }

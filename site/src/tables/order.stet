@@ -1,14 +1,16 @@
 // The order has each day's trucks, which the forwarder books here.
+import icons { Icon }
 import extra/data_table { Query, column }
 import ../controls/fields { Counter }
 import ../plates/plate { Plate }
 import ../reckoning { RunningTotal }
 import ../rules/bill { Bill }
-import ../rules/order { OrderDay, order_for }
+import ../rules/order { OrderDay, order_for, unused_dates }
 import ../rules/plan { BookedDay, Plan, max_trucks }
-import ../words { date }
+import ../rules/schedule { Schedule }
+import ../words { date, full_date, truck_count }
 
-pub view Order(bill: Bill, edit plan: Plan) {
+pub view Order(bill: Bill, edit plan: Plan, on.clear) {
   // The rows can't be sorted, or they would move as they were edited.
   live columns = [
     column("date", "Day", sortable: false, has_data: false),
@@ -35,11 +37,15 @@ pub view Order(bill: Bill, edit plan: Plan) {
     <p class="caption">
       "Give any day from 0 to {max_trucks} trucks. A ▲ marks your own dates, and the others follow “Trucks”."
     </p>
+    <Unused schedule={bill.schedule} plan={edit @plan}/>
+    <div class="actions">
+      <button disabled={@plan.bookings.is_empty()} on.click={on.clear()}>"Clear all dates"</button>
+    </div>
   </Plate>
 }
 
 view Booking(row: OrderDay, edit plan: Plan) {
-  <span class="booking">
+  <span class="booking" tabindex="-1">
     <Counter
       name="Trucks on {date(row.day)}"
       count={row.booked}
@@ -47,5 +53,38 @@ view Booking(row: OrderDay, edit plan: Plan) {
       high={max_trucks}
       on.change={@plan = @plan.with_booking(BookedDay(row.day), value)}
     />
+    if @plan.booking_on(row.day) is not none {
+      <Clear day={BookedDay(row.day)} plan={edit @plan}/>
+    }
   </span>
+}
+
+view Clear(day: BookedDay, edit plan: Plan) {
+  <button
+    class="plain clear"
+    aria-label="Clear {full_date(day)}"
+    title="Clear this date"
+    on.click={@plan = @plan.without_booking(day)}
+  >
+    <Icon name={icons.x}/>
+  </button>
+}
+
+view Unused(schedule: Schedule, edit plan: Plan) {
+  <ul id="unused" aria-label="Unused bookings" tabindex="-1">
+    for day in unused_dates(schedule) {
+      <li>
+        <span>
+          <strong>"Unused: "</strong>
+          "{truck_count(schedule.plan.trucks_on(day))} on {full_date(day)}, {why_unused(schedule, day)}."
+        </span>
+        <Clear day={day} plan={edit @plan}/>
+      </li>
+    }
+  </ul>
+}
+
+fn why_unused(schedule: Schedule, day: BookedDay) -> Text {
+  if day < schedule.first_day { return "before discharge" }
+  if day > schedule.last_day { "after the last return" } else { "a closed day" }
 }

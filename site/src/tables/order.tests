@@ -1,7 +1,7 @@
 import test_tabs { BrowserTab, css, open_blank_tab, open_tab }
 import ../figures { open_plan }
 import ../reading { enter, plate_totals, text_of, total_of }
-import ../rules/trials { extreme_plan, six_on_tuesday }
+import ../rules/trials { extreme_plan, march, six_on_tuesday }
 
 with test_tabs
 
@@ -44,6 +44,49 @@ test "an entry that isn't from 0 to 8 trucks is turned down" {
   tab.focus("Containers")
   expect tab.value("Trucks on Mon 15 Mar") == "2" and total_of(tab) == "$5,075.00"
   expect tab.count(css("#order .own")) == 0
+}
+
+test "one date can be cleared, or all of them with an Undo" {
+  tab = open_plan(six_on_tuesday().with_booking(march(15), 0).with_booking(march(1), 3))
+  tab.click("Clear Mon 15 Mar 2027")
+  expect total_of(tab) == "$3,925.00" and text_of(tab, "#order .own") == "Tue 16 Mar"
+  tab.click("Clear all dates")
+  expect total_of(tab) == "$5,075.00" and tab.count(css("#order .own, #unused li")) == 0
+  expect tab.is_disabled("Clear all dates")
+  tab.click("Undo")
+  expect total_of(tab) == "$3,925.00" and tab.count(css("#order .own, #unused li")) == 2
+}
+
+test "a booking that the ship misses is kept, and listed as unused" {
+  tab = open_plan(six_on_tuesday())
+  for (delay, total) in [(0, "$3,585.00"), (5, "$4,405.00"), (8, "$4,255.00"), (9, "$4,605.00")] {
+    expect tab.count(css("#unused li")) == 0
+    enter(tab, "Days the ship is late", "{delay}")
+    expect plate_totals(tab) == List<Text>.filled(3, total)
+  }
+
+  expect text_of(tab, "#unused li") == "Unused: 6 trucks on Tue 16 Mar 2027, before discharge."
+  enter(tab, "Days the ship is late", "4")
+  expect total_of(tab) == "$3,925.00" and tab.count(css("#unused li")) == 0
+}
+
+test "a booking does nothing while its date is closed" {
+  tab = open_plan(six_on_tuesday())
+  tab.type("Another date when the warehouse is closed", "2027-03-16")
+  tab.click("Close the warehouse on this date")
+  expect total_of(tab) == "$7,335.00" and not days_of(tab).has("Tue 16 Mar")
+  expect text_of(tab, "#unused li") == "Unused: 6 trucks on Tue 16 Mar 2027, a closed day."
+  tab.click("Reopen the warehouse on Tue 16 Mar 2027")
+  expect total_of(tab) == "$3,925.00" and days_of(tab).has("Tue 16 Mar")
+}
+
+test "unused bookings are listed by date, and each can be cleared" {
+  tab = open_plan(six_on_tuesday().with_booking(march(24), 1).with_booking(march(11), 0))
+  late = "Unused: 1 truck on Wed 24 Mar 2027, after the last return."
+  expect tab.texts(css("#unused li"))
+    == ["Unused: 0 trucks on Thu 11 Mar 2027, before discharge.", late]
+  tab.click("Clear Thu 11 Mar 2027")
+  expect text_of(tab, "#unused li") == late and total_of(tab) == "$3,925.00"
 }
 
 test "a row can be booked even after the last year in which a ship can be due" {
