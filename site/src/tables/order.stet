@@ -1,6 +1,7 @@
 // The order has each day's trucks, which the forwarder books here.
 import icons { Icon }
 import extra/data_table { Query, column }
+import widgets/toasts
 import ../controls/fields { Counter }
 import ../plates/plate { Plate }
 import ../reckoning { RunningTotal }
@@ -9,6 +10,7 @@ import ../rules/order { OrderDay, order_for, unused_dates }
 import ../rules/plan { BookedDay, Plan, max_trucks }
 import ../rules/schedule { Schedule }
 import ../words { date, full_date, truck_count }
+import ./copying { copy_for_haulier }
 
 pub view Order(bill: Bill, edit plan: Plan, on.clear) {
   // The rows can't be sorted, or they would move as they were edited.
@@ -39,9 +41,17 @@ pub view Order(bill: Bill, edit plan: Plan, on.clear) {
     </p>
     <Unused schedule={bill.schedule} plan={edit @plan}/>
     <div class="actions">
+      <button class="primary" on.click={copy_order(@rows)}>"Copy the order"</button>
       <button disabled={@plan.bookings.is_empty()} on.click={on.clear()}>"Clear all dates"</button>
     </div>
   </Plate>
+}
+
+action copy_order(rows: List<OrderDay>) {
+  restart if running
+
+  (news, kind) = await copy_for_haulier(rows)
+  toasts.show(news, kind: kind)
 }
 
 view Booking(row: OrderDay, edit plan: Plan) {

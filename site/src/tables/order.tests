@@ -89,6 +89,34 @@ test "unused bookings are listed by date, and each can be cleared" {
   expect text_of(tab, "#unused li") == late and total_of(tab) == "$3,925.00"
 }
 
+test "the copied order has the trucks that will run, and no prices" {
+  tab = open_plan(Plan { ..six_on_tuesday(), yard_places: 1 })
+  tab.click("Copy the order")
+  expect tab.is_visible("The order is copied.")
+  expect tab.copied() == """
+    Fri 12 Mar 2027: 2 trucks, 2 full out, 0 empty back
+    Mon 15 Mar 2027: 2 trucks, 2 full out, 2 empty back
+    Tue 16 Mar 2027: 3 trucks, 3 full out, 2 empty back
+    Wed 17 Mar 2027: 2 trucks, 2 full out, 2 empty back
+    Thu 18 Mar 2027: 2 trucks, 2 full out, 2 empty back
+    Fri 19 Mar 2027: 2 trucks, 2 full out, 2 empty back
+    Mon 22 Mar 2027: 2 trucks, 1 full out, 2 empty back
+    Tue 23 Mar 2027: 2 trucks, 0 full out, 2 empty back
+    """
+}
+
+test "the copied order leaves out a day with no trips" {
+  tab = open_plan(Plan { ..six_on_tuesday(), boxes: 1 })
+
+  // The entry is still in its field when the button is pressed.
+  tab.type("Trucks on Mon 15 Mar", "0")
+  tab.click("Copy the order")
+  expect tab.copied() == """
+    Fri 12 Mar 2027: 1 truck, 1 full out, 0 empty back
+    Tue 16 Mar 2027: 1 truck, 0 full out, 1 empty back
+    """
+}
+
 test "a row can be booked even after the last year in which a ship can be due" {
   set_time_limit(120s)
   tab = open_plan(extreme_plan())
