@@ -49,7 +49,9 @@ live pinned_outcomes = @pinned.map(other => by_delay(other)) else []
 
 // No proof says that the rules are handed the right plan, so page tests check it after each event.
 tested claim @bill.schedule.plan == @plan and @outcomes[@plan.delay].owed == @bill.owed
-tested claim Plan { ..@terms, delay: @plan.delay, trucks: @plan.trucks, bookings: @plan.bookings } == @plan
+
+tested claim Plan { ..@terms, delay: @plan.delay, trucks: @plan.trucks, bookings: @plan.bookings }
+  == @plan
 
 tested claim if @pinned_bill is some(other) {
   @pinned == other.schedule.plan and @pinned_outcomes[other.schedule.plan.delay].owed == other.owed

@@ -76,6 +76,7 @@ test "a saved plan that's damaged or impossible gives way to the sample" {
     saved.replace(",", ""),
     saved.replace(`"trucks":2`, `"trucks":0`),
     saved.replace(`["sunday"]`, whole_week),
+    saved.replace(`"bookings":[]`, `"bookings":[[20893,9]]`),
   )
   tab = open_blank_tab()
   tab.store(:local, "plan", damaged)
@@ -84,6 +85,26 @@ test "a saved plan that's damaged or impossible gives way to the sample" {
   expect total_of(tab) == "$5,075.00"
   tab.store(:local, "plan", saved)
   expect total_of(open_tab("/")) == "$3,585.00"
+}
+
+test "a plan and a pin that were saved before there were bookings still open" {
+  old_sample = `{"due":20885,"delay":4,"boxes":14,"trucks":2,"trip_rate":11000,"unloading":2,`
+    + `"yard_places":8,"yard_rate":2250,"demurrage":{"free_days":5,"first_days":3,`
+    + `"first_rate":12000,"second_days":4,"second_rate":19250,"last_rate":27500},`
+    + `"detention":{"free_days":4,"first_days":3,"first_rate":7500,"second_days":4,`
+    + `"second_rate":12500,"last_rate":18000},"calendar":{"terminal":{"weekdays":["sunday"],`
+    + `"dates":[20903]},"warehouse":{"weekdays":["saturday","sunday"],"dates":[20903,20906]}}}`
+  expect json.decode<Plan>(old_sample) == sample
+
+  // These aren't the sample, which is what the page would show if it couldn't read them.
+  tab = open_blank_tab()
+  tab.store(:local, "plan", old_sample.replace(`"delay":4`, `"delay":0`))
+  tab.store(:local, "pinned", old_sample.replace(`"trucks":2`, `"trucks":3`))
+  tab.visit("/")
+  expect total_of(tab) == "$3,585.00" and tab.has_text(css("#comparison"), "Pinned at $4,210.00.")
+  tab.store(:tab, "tab-plan", old_sample)
+  tab.reload()
+  expect total_of(tab) == "$5,075.00" and tab.is_disabled("Clear all dates")
 }
 
 test "the page works when nothing can be saved" {

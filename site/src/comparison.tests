@@ -3,7 +3,7 @@ import ./figures { dollars, expect_figures, heights, open_plan, winter }
 import ./reading { dollars_at, enter, extent_of, plate_totals, text_of, total_of }
 import ./rules/model { Ledger, at_every_delay, sum_of }
 import ./rules/plan { Plan, sample }
-import ./rules/trials { random_plan }
+import ./rules/trials { random_plan, six_on_tuesday }
 
 with test_tabs
 
@@ -90,6 +90,23 @@ test "a pinned plan takes nothing from the plan in hand, even when every setting
   expect_pinned(tab, sample)
   tab.click("Unpin")
   expect_figures(tab, winter)
+}
+
+test "a booking is saved, pinned and swapped with its plan" {
+  set_time_limit(120s)
+  tab = open_tab("/")
+  enter(tab, "Trucks on Tue 16 Mar", "6")
+  tab.click("Pin this plan")
+  tab.click("Clear all dates")
+  tab.reload()
+  expect total_of(tab) == "$5,075.00"
+  expect text_of(tab, "#comparison p")
+    == "Pinned at $3,925.00. This plan costs $1,150.00 more. Trucks on Tue 16 Mar 2027: 6 → as usual."
+  expect_pinned(tab, six_on_tuesday())
+  tab.click("Swap the two")
+  tab.reload()
+  expect total_of(tab) == "$3,925.00" and tab.value("Trucks on Tue 16 Mar") == "6"
+  expect_pinned(tab, sample)
 }
 
 test "any plan can be pinned beside any other" {

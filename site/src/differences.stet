@@ -1,5 +1,5 @@
 // Says in words what has changed between two plans.
-import ./rules/calendar { Calendar, Place }
+import ./rules/calendar { Calendar, Day, Place }
 import ./rules/plan { Plan }
 import ./rules/tariff { Tariff }
 import ./words { full_date, lateness, money }
@@ -12,6 +12,7 @@ pub fn differences(from: Plan, to: Plan) -> List<Text> {
     if was != now { changes.push("{name} {was} → {now}") }
   }
 
+  changes += booking_changes(from, to)
   for place in Place.all {
     changes += closure_changes(place, from.calendar, to.calendar)
   }
@@ -39,6 +40,20 @@ fn settings(plan: Plan) -> List<(Text, Text)> {
 fn bands(tariff: Tariff) -> Text {
   "{tariff.first_days} × {money(tariff.first_rate)}, "
     + "{tariff.second_days} × {money(tariff.second_rate)}, then {money(tariff.last_rate)}"
+}
+
+fn booking_changes(from: Plan, to: Plan) -> List<Text> {
+  var changes = List<Text>()
+  for day in Set.of((from.bookings.keys() + to.bookings.keys()).sorted()) {
+    (was, now) = (booking(from, day), booking(to, day))
+    if was != now { changes.push("Trucks on {full_date(day)}: {was} → {now}") }
+  }
+
+  changes
+}
+
+fn booking(plan: Plan, day: Day) -> Text {
+  if plan.booking_on(day) is some(trucks) { "{trucks}" } else { "as usual" }
 }
 
 fn closure_changes(place: Place, from: Calendar, to: Calendar) -> List<Text> {

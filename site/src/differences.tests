@@ -1,4 +1,5 @@
 import ./rules/plan { sample }
+import ./rules/trials { march, six_on_tuesday }
 
 test "a plan doesn't differ from itself" (plan: Plan) { expect differences(plan, plan).is_empty() }
 
@@ -43,4 +44,14 @@ test "a day that a saved plan closes twice is named once" {
   var plan = sample
   plan.calendar.terminal.weekdays += [:monday, :monday]
   expect differences(sample, plan) == ["Terminal closed on Mondays"]
+}
+
+test "each date that's booked, changed or cleared is named, in order" {
+  from = six_on_tuesday().with_booking(march(18), 1).with_booking(march(19), 5)
+  to = from.without_booking(march(18)).with_booking(march(16), 0).with_booking(march(1), 2)
+  expect differences(from, to) == [
+    "Trucks on Mon 1 Mar 2027: as usual → 2",
+    "Trucks on Tue 16 Mar 2027: 6 → 0",
+    "Trucks on Thu 18 Mar 2027: 1 → as usual",
+  ]
 }
