@@ -1,5 +1,6 @@
 .margins { padding: 0 80px 0 24px; }
 .truck { fill: var(--faded-ink); }
+.own-date { fill: var(--ink); }
 .total text { font-style: italic; }
 .total .sum { font-style: normal; font-weight: 700; }
 .pinned-inside, .pinned-outside { fill: var(--pinned); }

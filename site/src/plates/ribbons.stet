@@ -1,6 +1,8 @@
 // Plate I has a ribbon for each container, from discharge to empty return.
 import ../rules/bill { Bill }
+import ../rules/calendar { Day }
 import ../rules/charges { Charge, box_total, trip_count }
+import ../rules/order { hauling_days }
 import ../rules/plan { Plan }
 import ../rules/schedule { Journey }
 import ../words { money }
@@ -13,6 +15,7 @@ import ./working { caption }
 const header_height = 45
 const ribbons_height = 450
 const diamond = "M0 -5.5 L5 0 L0 5.5 L-5 0 Z"
+const triangle = "M0 0 L4 6 H-4 Z"
 
 pub view Ribbons(bill: Bill, pinned: [Journey], timeline: Timeline) {
   var chosen: Int? = none
@@ -49,7 +52,7 @@ pub view Ribbons(bill: Bill, pinned: [Journey], timeline: Timeline) {
         on.pick={@chosen = if @chosen == value { none } else { some(value) }}
       />
     </div>
-    <RibbonKey has_pinned={not pinned.is_empty()}/>
+    <RibbonKey has_own_dates={not own_dates(bill).is_empty()} has_pinned={not pinned.is_empty()}/>
     <p class="caption" aria-live="polite">{caption(bill.schedule, @chosen)}</p>
   </Plate>
 }
@@ -160,7 +163,16 @@ view Trips(bill: Bill, columns: Columns) {
       </text>
     }
   }
+  for day in own_dates(bill) {
+    <svg class="own-date" x={columns.middle(day - bill.schedule.first_day)} y="7">
+      <path d={triangle}/>
+    </svg>
+  }
   <Sum cents={bill.owed.haulage}/>
+}
+
+fn own_dates(bill: Bill) -> List<Day> {
+  hauling_days(bill.schedule).filter(day => bill.schedule.plan.booking_on(day) is not none)
 }
 
 view Sum(cents: Int) {
@@ -169,7 +181,7 @@ view Sum(cents: Int) {
   </text>
 }
 
-view RibbonKey(has_pinned: Bool) {
+view RibbonKey(has_own_dates: Bool, has_pinned: Bool) {
   <Key>
     <TariffKey charge={:demurrage} free_label="Free at the terminal"/>
     <TariffKey charge={:detention} free_label="Free outside"/>
@@ -180,6 +192,11 @@ view RibbonKey(has_pinned: Bool) {
       <path class="unloading-mark" transform="translate(23 6)" d={diamond}/>
     </KeyEntry>
     <KeyEntry label="Closed to trucks"><rect class="closed-day" width="30" height="12"/></KeyEntry>
+    if has_own_dates {
+      <KeyEntry label="Your own date">
+        <path class="own-date" transform="translate(23 3)" d={triangle}/>
+      </KeyEntry>
+    }
     if has_pinned {
       <KeyEntry label="Pinned, from its own discharge: thin at the terminal, thick outside">
         <rect class="pinned-inside" y="5" width="15" height="1.2"/>

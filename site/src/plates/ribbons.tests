@@ -89,3 +89,15 @@ test "Escape puts a ribbon's sums away, and shows again when the free days end" 
   tab.press("escape")
   expect tab.has_text(css("#ribbons .caption"), "The terminal’s free days end on Tue 16 Mar.")
 }
+
+test "each date that's booked is marked under its column, even with no trucks" {
+  tab = open_tab("/")
+  expect not tab.is_visible("Your own date")
+  enter(tab, "Trucks on Tue 16 Mar", "6")
+  expect tab.attribute(css(".trips .own-date"), "x") == "37.500%"
+    and tab.is_visible("Your own date")
+  enter(tab, "Trucks on Mon 15 Mar", "0")
+  expect tab.count(css(".trips .own-date")) == 2
+  enter(tab, "Days the ship is late", "8")
+  expect tab.count(css(".trips .own-date")) == 1
+}
