@@ -4,7 +4,7 @@ import ./rules/fleets { Fleet, cheapest, wins }
 import ./rules/plan { max_trucks }
 import ./words { lateness, money, truck_count }
 
-pub view Advice(bill: Bill, fleets: [Fleet], on.book: Int) {
+pub view Advice(bill: Bill, fleets: [Fleet], on.book: Int, on.search) {
   // The button goes once it's pressed, so the focus needs somewhere else to be.
   fn accept(trucks: Int) {
     on.book(trucks)
@@ -42,4 +42,5 @@ pub view Advice(bill: Bill, fleets: [Fleet], on.book: Int) {
   if saving >= 0 and not is_taken {
     <button class="primary" on.click={accept(best.trucks)}>"Use {truck_count(best.trucks)}"</button>
   }
+  <button on.click={on.search()}>"Find a cheaper booking"</button>
 }

@@ -1,7 +1,7 @@
 import test_tabs { css, open_tab, wait }
 import ./figures { open_plan }
 import ./reading { enter, parts_of, plate_totals, text_of, total_of }
-import ./rules/plan { sample }
+import ./rules/plan { Plan, sample }
 import ./rules/trials { march, six_on_tuesday }
 
 with test_tabs
@@ -98,4 +98,27 @@ test "the offer to bring the dates back ends for good with the next change" {
   expect not tab.is_visible("Undo")
   tab.click("3 trucks")
   expect not tab.is_visible("Undo")
+}
+
+test "a search books every row, says what it saved, and has nothing to add the second time" {
+  tab = open_tab("/")
+  tab.click("Find a cheaper booking")
+  expect plate_totals(tab) == List.filled(3, "$3,925.00") and tab.count(css("#order .own")) == 8
+  expect tab.has_text(css(".toasts"), "The search saved $1,150.00.")
+  found = tab.stored(:local, "plan")
+  tab.click("Find a cheaper booking")
+  expect tab.is_visible("The search found nothing cheaper, so nothing has changed.")
+  expect found is not none and tab.stored(:local, "plan") == found
+  tab.click("Undo")
+  expect total_of(tab) == "$5,075.00" and tab.is_disabled("Back to the sample")
+}
+
+test "a search is for the delay in hand, and Undo brings back the dates that it replaced" {
+  (delay, total) = each((0, "$2,965.00"), (10, "$4,680.00"), (17, "$6,950.00"))
+  tab = open_plan(Plan { ..six_on_tuesday(), delay })
+  before = (total_of(tab), text_of(tab, "#order .own, #unused li"))
+  tab.click("Find a cheaper booking")
+  expect total_of(tab) == total and tab.count(css("#unused li")) == 0
+  tab.click("Undo")
+  expect (total_of(tab), text_of(tab, "#order .own, #unused li")) == before
 }

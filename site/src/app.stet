@@ -16,10 +16,11 @@ import ./rules/bill { Bill }
 import ./rules/fleets { by_trucks, in_use, on_time, terms_of }
 import ./rules/outlook { by_delay }
 import ./rules/plan { Plan, Trucks, sample }
+import ./rules/search { cost, search }
 import ./tables/order { Order }
 import ./tables/timetable { Timetable }
 import ./tables/trucks { TruckTable }
-import ./words { truck_count }
+import ./words { money, truck_count }
 
 live saved_plan = storage.slot("plan", sample)
 live tab_plan = storage.slot("tab-plan", sample, area: :tab)
@@ -89,6 +90,16 @@ fn book_flat(trucks: Trucks) {
   }
 }
 
+fn find_cheaper() {
+  found = search(@plan)
+  saving = cost(@plan) - cost(found)
+  if saving == 0 {
+    toasts.show("The search found nothing cheaper, so nothing has changed.")
+  } else {
+    rebook(found, "The search saved {money(saving)}. The order now has its trucks for each day.")
+  }
+}
+
 fn swap() {
   other = @pinned else return
   @saved_pin.set(@plan)
@@ -114,7 +125,7 @@ view Page() {
     <main>
       <Reckoning bill={@bill} pinned={@pinned_bill}/>
       <div class="notice">
-        <Advice bill={@bill} fleets={@fleets} on.book={book_flat(value)}/>
+        <Advice bill={@bill} fleets={@fleets} on.book={book_flat(value)} on.search={find_cheaper()}/>
         <button id="pin" on.click={@saved_pin.set(@plan)}>
           <Icon name={icons.pin}/>
           if @pinned is none { "Pin this plan" } else { "Pin this instead" }
