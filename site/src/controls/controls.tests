@@ -58,6 +58,24 @@ test "an entry that isn't a rate changes nothing, and doesn't stay in the field"
   expect tab.value("A truck’s round trip") == "110.00" and total_of(tab) == "$5,075.00"
 }
 
+test "a rate that can't be read is answered with what to type, until that's done" {
+  tab = open_tab("/")
+  field = each("A truck’s round trip", "Detention, first band: daily rate")
+  enter(tab, field, each("$130", "12.345"))
+  tab.focus("Containers")
+  expect text_of(tab, "[role=alert]")
+    == "Type a rate such as 130 or 12.35, with no $ and at most two decimals."
+  expect total_of(tab) == "$5,075.00"
+  enter(tab, field, "130")
+  expect text_of(tab, "[role=alert]") == ""
+}
+
+test "a rate can have a comma between its thousands" {
+  tab = open_tab("/")
+  enter(tab, "A truck’s round trip", "1,110")
+  expect total_of(tab) == "$21,075.00"
+}
+
 test "a step follows on from a count that was typed and not yet entered" {
   tab = open_tab("/")
   tab.type("Containers", "20")

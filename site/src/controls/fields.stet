@@ -1,5 +1,6 @@
 // The kinds of field that the controls are made of. Each turns down an entry that's out of range,
 // and says why.
+import notices { Notices }
 import time
 import widgets/toasts
 import ../rules/calendar { PlanDay, date_of }
@@ -83,6 +84,14 @@ pub view RateField(name: Str, edit rate: Rate) {
       on.change={enter(value)}
     />
   </span>
+  // Stet reads the entry in the person's own language, but doesn't say what it wanted instead.
+  <Notices class="rate-help">
+    view show(notice) {
+      if notice.kind == :invalid and notice.text.starts_with(name) {
+        "Type a rate such as 130 or 12.35, with no $ and at most two decimals."
+      }
+    }
+  </Notices>
 }
 
 // A date passes through other days, and years such as 0002, as it's typed. The plan follows the
