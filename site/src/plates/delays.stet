@@ -55,7 +55,8 @@ pub view Delays(plan: Plan, outcomes: [Outcome], pinned: [Outcome], on.pick: Int
         <rect class="lost" x="20" width="10" height="5"/>
       </KeyEntry>
       if jump is some(delay) {
-        <KeyEntry label="Steepest jump: +{money(rise_at(outcomes, delay))}">
+        rise = money(rise_at(outcomes, delay))
+        <KeyEntry label="Steepest jump: +{rise}, from {delay - 1} to {lateness(delay)}">
           <path class="arrow" d="M26 12V0m-3 5l3-5l3 5"/>
         </KeyEntry>
       }

@@ -34,7 +34,7 @@ test "the plate shows the free days that are lost, and the steepest jump" {
   )
   expect number_of(tab, "[data-delay='4'] .lost", "height").to_fixed(1) == "5.2"
   expect number_of(tab, "[data-delay='7'] .lost", "height") == 0.0
-  expect tab.is_visible("Steepest jump: +$1,705.00")
+  expect tab.is_visible("Steepest jump: +$1,705.00, from 9 to 10 days late")
   expect number_of(tab, ".jump", "x") == number_of(tab, "[data-delay='9'] .point", "cx")
   enter(tab, "Free days at the terminal", "0")
   expect tab.has_text(css("#delays .caption"), "the terminal gives no free days to lose")
