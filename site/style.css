@@ -90,7 +90,9 @@ button:where(:not(th *, .plain, .toast *)) {
 .inked.haulage { fill: url(#haulage); stroke: var(--haulage); }
 .unloading-mark { fill: var(--ink); stroke: var(--plate); }
 .pinned-line { stroke: var(--pinned); stroke-width: 2.2; stroke-linecap: round; }
-.pinned-line.riser { stroke-width: 0.8; }
+.pinned-line.riser { stroke-width: 1.2; }
+.pinned-casing { stroke: var(--plate); stroke-width: 6; stroke-linecap: round; }
+.pinned-casing.riser { stroke-width: 4; }
 
 table { white-space: nowrap; }
 .plate :is(th, td) { height: auto; padding: 0.25rem 0.5rem; }

@@ -29,6 +29,8 @@ test "the pinned plan is drawn on all three plates, whose axes make room for it"
   expect dollars_at(tab, "#mounting [data-pinned='5']", "y1", 10_000.0) == "1840.00"
   expect dollars_at(tab, "#mounting [data-pinned='13']", "y1", 10_000.0) == "9245.00"
   expect dollars_at(tab, "#delays [data-pinned='17']", "y1", 10_000.0) == "9675.00"
+  expect tab.count(css(".drawing .pinned-casing")) == tab.count(css(".drawing .pinned-line"))
+  expect tab.count(css(".pinned-line ~ .pinned-casing")) == 0
 }
 
 test "plans with different numbers of boxes can be swapped, and nothing is lost" {

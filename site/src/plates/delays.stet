@@ -43,6 +43,17 @@ pub view Delays(plan: Plan, outcomes: [Outcome], pinned: [Outcome], on.pick: Int
           </g>
         }
         <PinnedSteps totals={totals(pinned)} columns={columns} scale={scale}/>
+        // The points go over the pinned line, which would hide those that it meets.
+        for outcome in outcomes {
+          <g data-delay={outcome.delay}>
+            <circle
+              class="point"
+              cx={columns.middle(outcome.delay)}
+              cy={scale.y(outcome.owed.total())}
+              r="2.3"
+            />
+          </g>
+        }
         if jump is some(delay) {
           <Jump outcomes={outcomes} delay={delay} scale={scale}/>
         }
@@ -75,7 +86,6 @@ view Landing(outcome: Outcome, scale: MoneyScale, free_days: Int) {
 
   <title>"{date(outcome.arrival)}, {lateness(outcome.delay)}: {money(outcome.owed.total())}"</title>
   <Stack owed={outcome.owed} scale={scale} x={left} width={width}/>
-  <circle class="point" cx={middle} cy={scale.y(outcome.owed.total())} r="2.3"/>
   if outcome.delay % 2 == 0 {
     <text x={middle} y={plot_bottom + 14} text-anchor="middle">"{outcome.delay}"</text>
   }

@@ -72,14 +72,20 @@ pub view Stack(owed: Amounts, scale: MoneyScale, x: Str, width: Str) {
 
 // The pinned plan's totals, as a line that steps from column to column.
 pub view PinnedSteps(totals: [Cents], columns: Columns, scale: MoneyScale) {
+  // A wider line of bare paper goes down first, which sets the green off from any hatching.
+  <Steps ink="pinned-casing" totals={totals} columns={columns} scale={scale}/>
+  <Steps ink="pinned-line" totals={totals} columns={columns} scale={scale}/>
+}
+
+view Steps(ink: Literal, totals: [Cents], columns: Columns, scale: MoneyScale) {
   for column, cents in totals key column {
     (x, y) = (columns.left(column), scale.y(cents))
     if column > 0 {
-      <line class="pinned-line riser" x1={x} x2={x} y1={scale.y(totals[column - 1])} y2={y}/>
+      <line class="{ink} riser" x1={x} x2={x} y1={scale.y(totals[column - 1])} y2={y}/>
     }
     <line
-      class="pinned-line"
-      data-pinned={column}
+      class={ink}
+      data-pinned={if ink == "pinned-line" { some(column) } else { none }}
       x1={x}
       x2={columns.left(column + 1)}
       y1={y}
