@@ -96,7 +96,7 @@ fn find_cheaper() {
   if saving == 0 {
     toasts.show("The search found nothing cheaper, so nothing has changed.")
   } else {
-    rebook(found, "The search saved {money(saving)}. The order now has its trucks for each day.")
+    rebook(found, "The search saved {money(saving)}.")
   }
 }
 

@@ -26,6 +26,10 @@ pub view Notes() {
         "It can take one empty box back and bring one full box out. "
         "Each trip is paid in full, even with one leg empty, and an idle truck costs nothing."
       </Note>
+      <Note title="A booking">
+        "gives one date its own number of trucks, and stays on that date when the ship moves. "
+        "With none, unloading and charges go on, and the day isn’t counted as closed."
+      </Note>
       <Note title="Unloading">
         "can be on the day of collection, and needs only the warehouse open. "
         "The empty box goes back on a later day."
@@ -34,7 +38,7 @@ pub view Notes() {
         "holds full boxes overnight, and charges for each night. Empty boxes need no place. "
         "With no places, a box is only collected on the day that it’s unloaded."
       </Note>
-      <Note title="The order.">
+      <Note title="Taking turns.">
         "Boxes go in turn, and each moves as early as it can, even where waiting would be "
         "cheaper. To hold them back, try fewer trucks or fewer places."
       </Note>
