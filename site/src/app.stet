@@ -125,7 +125,12 @@ view Page() {
     <main>
       <Reckoning bill={@bill} pinned={@pinned_bill}/>
       <div class="notice">
-        <Advice bill={@bill} fleets={@fleets} on.book={book_flat(value)} on.search={find_cheaper()}/>
+        <Advice
+          bill={@bill}
+          fleets={@fleets}
+          on.book={book_flat(value)}
+          on.search={find_cheaper()}
+        />
         <button id="pin" on.click={@saved_pin.set(@plan)}>
           <Icon name={icons.pin}/>
           if @pinned is none { "Pin this plan" } else { "Pin this instead" }

@@ -47,19 +47,11 @@ pub view Stepper(name: Str, count: Int, low: Int, high: Int, on.change: Int) {
 // A count between the buttons that lower it and raise it.
 pub view Counter(name: Str, count: Int, low: Int, high: Int, on.change: Int) {
   <span class="stepper">
-    <button
-      aria-label="{name}: one fewer"
-      disabled={count <= low}
-      on.click={on.change(count - 1)}
-    >
+    <button aria-label="{name}: one fewer" disabled={count <= low} on.click={on.change(count - 1)}>
       "−"
     </button>
     <CountField name={name} count={count} low={low} high={high} on.change={on.change(value)}/>
-    <button
-      aria-label="{name}: one more"
-      disabled={count >= high}
-      on.click={on.change(count + 1)}
-    >
+    <button aria-label="{name}: one more" disabled={count >= high} on.click={on.change(count + 1)}>
       "+"
     </button>
   </span>
@@ -84,6 +76,7 @@ pub view RateField(name: Str, edit rate: Rate) {
       on.change={enter(value)}
     />
   </span>
+
   // Stet reads the entry in the person's own language, but doesn't say what it wanted instead.
   <Notices class="rate-help">
     view show(notice) {

@@ -50,6 +50,7 @@ pub fn trip_count(schedule: Schedule) -> Int {
 
 pub fn for_batch(schedule: Schedule, charge: Charge) -> Cents {
   claim result == batch_owes(schedule, charge, schedule.last_day)
+  claim 0 <= result <= max_boxes * max_rate * (schedule.last_day + 1)
 
   if charge == :haulage { return schedule.plan.trip_rate * trip_count(schedule) }
   proof sum_bounds(

@@ -50,6 +50,9 @@ pub proof fn the_fleets_agree_with_the_bill(plan: Plan) {
       if in_use(fleets, on_time(plan)) returns outcomes { outcomes[plan.delay].owed == bill.owed }
     }
   }
+
+  maps_go_by_entries()
+  prove if plan.bookings.is_empty() { identical(plan.flat(plan.trucks), plan) }
 }
 
 pub fn cheapest(fleets: [Fleet], delay: Delay) -> read Fleet {

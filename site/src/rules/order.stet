@@ -1,9 +1,10 @@
 // What the haulier is asked to do on each day.
 import fields
 import ./calendar { Day }
+import ./charges { trip_count }
 import ./owing { batch_owes }
 import ./plan { BookedDay, DayTrucks }
-import ./schedule { Schedule }
+import ./schedule { Journey, Schedule }
 
 pub data OrderDay { day: Day, booked: DayTrucks, full_out: Int, empty_back: Int, trips: Int }
 
@@ -19,9 +20,16 @@ pub fn hauling_days(schedule: Schedule) -> List<Day> {
         and calendar.warehouse.is_open(day))
   }
 
-  claim every i in 1..result.size { result[i - 1] < result[i] }
+  claim every later in 0..result.size {
+    every earlier in 0..later { result[earlier] < result[later] }
+  }
 
-  schedule.days().filter(day => schedule.plan.calendar.allows(:hauling, day))
+  days = schedule.days()
+  prove every day in schedule.first_day..=schedule.last_day { days.has(day) } by {
+    prove days[day - schedule.first_day] == day
+  }
+
+  days.filter(day => schedule.plan.calendar.allows(:hauling, day))
 }
 
 pub fn order_for(schedule: Schedule) -> List<OrderDay> {
@@ -34,12 +42,17 @@ pub fn order_for(schedule: Schedule) -> List<OrderDay> {
       and row.trips <= row.booked
   }
 
-  // No box is left behind or fetched twice, and the trips that are ordered are those that are billed.
+  // No box is left behind or fetched twice, and the trips that are ordered are those that are
+  // billed.
   claim result.sum(row => row.full_out) == schedule.journeys.size
   claim result.sum(row => row.empty_back) == schedule.journeys.size
+  claim result.sum(row => row.trips) == trip_count(schedule)
   claim schedule.plan.trip_rate * result.sum(row => row.trips)
     == batch_owes(schedule, :haulage, schedule.last_day)
 
+  proof the_rows_have_every_collection(schedule)
+  proof the_rows_have_every_return(schedule)
+  proof the_rows_have_every_trip(schedule)
   hauling_days(schedule).map(day => OrderDay {
     day,
     booked: schedule.plan.trucks_on(day),
@@ -57,4 +70,63 @@ pub fn unused_dates(schedule: Schedule) -> List<BookedDay> {
 
   used = hauling_days(schedule)
   schedule.plan.bookings.keys().filter(day => not used.has(day)).sorted()
+}
+
+proof fn the_rows_have_every_collection(schedule: Schedule) {
+  claim hauling_days(schedule).sum(day => schedule.collections(day)) == schedule.journeys.size
+
+  each_box_counts_once(hauling_days(schedule), schedule.journeys, box => box.collected)
+}
+
+proof fn the_rows_have_every_return(schedule: Schedule) {
+  claim hauling_days(schedule).sum(day => schedule.returns(day)) == schedule.journeys.size
+
+  each_box_counts_once(hauling_days(schedule), schedule.journeys, box => box.returned)
+}
+
+proof fn the_rows_have_every_trip(schedule: Schedule) {
+  claim hauling_days(schedule).sum(day => schedule.trips(day)) == trip_count(schedule)
+
+  prove every day: Day {
+    schedule.plan.calendar.allows(:hauling, day) or schedule.trips(day) == 0
+  }
+
+  filter_sum(
+    schedule.days(),
+    day => schedule.plan.calendar.allows(:hauling, day),
+    day => schedule.trips(day),
+  )
+}
+
+proof fn each_box_counts_once(days: [Day], boxes: [Journey], moved: fn(Journey) -> Day) {
+  require every later in 0..days.size {
+    every earlier in 0..later { days[earlier] < days[later] }
+  }
+
+  claim days.sum(day => boxes.count(box => moved(box) == day))
+    == boxes.count(box => days.has(moved(box)))
+  claim if every box in boxes { days.has(moved(box)) } {
+    days.sum(day => boxes.count(box => moved(box) == day)) == boxes.size
+  }
+
+  if days.last() is some(last) {
+    before = days[..days.size - 1]
+    each_box_counts_once(before, boxes, moved)
+    counts_add(
+      boxes,
+      box => days.has(moved(box)),
+      box => before.has(moved(box)),
+      box => moved(box) == last,
+    )
+  }
+}
+
+proof fn counts_add(
+  boxes: [Journey],
+  either: fn(Journey) -> Bool,
+  one: fn(Journey) -> Bool,
+  other: fn(Journey) -> Bool,
+) {
+  require every box in boxes { Int(either(box)) == Int(one(box)) + Int(other(box)) }
+  claim boxes.count(either) == boxes.count(one) + boxes.count(other)
 }

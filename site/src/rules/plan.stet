@@ -66,7 +66,10 @@ pub fn Plan.with_booking(self, day: BookedDay, trucks: DayTrucks) -> Plan {
   }
 
   claim identical(Plan { ..result, bookings: @bookings }, self)
+  claim never panics
 
+  // There are too few dates to fill a Map.
+  proof pigeonhole_in_range(@bookings.keys(), date => date, 0, last_booked_day + 1)
   var plan = self
   plan.bookings[day] = trucks
   plan
@@ -74,7 +77,10 @@ pub fn Plan.with_booking(self, day: BookedDay, trucks: DayTrucks) -> Plan {
 
 pub fn Plan.without_booking(self, day: BookedDay) -> Plan {
   claim result.booking_on(day) is none
-  claim every other: Day { other == day or result.booking_on(other) == @booking_on(other) }
+  claim every other: Day {
+    other == day or result.booking_on(other) == @booking_on(other)
+  }
+
   claim identical(Plan { ..result, bookings: @bookings }, self)
 
   var plan = self

@@ -14,14 +14,14 @@ data Workday { day: Day, can_haul: Bool }
 data Draft { trips: List<DayTrucks>, cost: Cents }
 
 // Begins with the schedule's trips, and keeps making the change to one day that saves the most.
-pub fn propose(start: Schedule) -> Plan {
+pub fn propose(start: Schedule) -> Map<BookedDay, DayTrucks> {
   var pricer = Pricer { plan: start.plan, discharged: start.first_day }
   var draft = pricer.price(hauling_days(start).map(day => DayTrucks(start.trips(day))))
   while pricer.best_change(draft) is some(cheaper) { draft = cheaper }
 
-  var proposed = start.plan.flat(start.plan.trucks)
+  var proposed = Map<BookedDay, DayTrucks>()
   open_days = pricer.workdays.filter(it => it.can_haul)
-  for row, trips in draft.trips { proposed.bookings[BookedDay(open_days[row].day)] = trips }
+  for row, trips in draft.trips { proposed[BookedDay(open_days[row].day)] = trips }
   proposed
 }
 

@@ -11,5 +11,6 @@ test "the quick price of a booking is the plain model's, and so are its trips" (
 }
 
 test "a proposal costs no more than the booking that it began with" (trial: Trial) {
-  expect Ledger(propose(Schedule(trial.plan()))).total() <= Ledger(trial.plan()).total()
+  plan = trial.plan()
+  expect Ledger(Plan { ..plan, bookings: propose(Schedule(plan)) }).total() <= Ledger(plan).total()
 }
