@@ -122,7 +122,4 @@ proof fn a_count_splits(boxes: [Journey], at: Size, passes: fn(Journey) -> Bool)
   claim if every i in at..boxes.size { not passes(boxes[i]) } {
     boxes.count(passes) == boxes[..at].count(passes)
   }
-
-  count_join(boxes[..at], boxes[at..], passes)
-  count_range(boxes[at..], passes)
 }

@@ -112,21 +112,5 @@ proof fn each_box_counts_once(days: [Day], boxes: [Journey], moved: fn(Journey) 
   if days.last() is some(last) {
     before = days[..days.size - 1]
     each_box_counts_once(before, boxes, moved)
-    counts_add(
-      boxes,
-      box => days.has(moved(box)),
-      box => before.has(moved(box)),
-      box => moved(box) == last,
-    )
   }
-}
-
-proof fn counts_add(
-  boxes: [Journey],
-  either: fn(Journey) -> Bool,
-  one: fn(Journey) -> Bool,
-  other: fn(Journey) -> Bool,
-) {
-  require every box in boxes { Int(either(box)) == Int(one(box)) + Int(other(box)) }
-  claim boxes.count(either) == boxes.count(one) + boxes.count(other)
 }
