@@ -15,7 +15,7 @@ Change anything in the margin, and three plates respond together.
 - **Plate II** is the mounting bill. Touch a day to see what it adds.
 - **Plate III** is the total for every delay from 0 to 28 days, with the free days that closings swallow. Touch a day, or drag along them, to redraw the others.
 
-The arrow keys work on each plate too, and Escape puts a ribbon's sums away. Above them, the page says how many trucks to book. Below, one table compares 1 to 8 trucks, and another has each box's dates.
+The arrow keys work on each plate too, and Escape puts a ribbon's sums away. Above them, the page says how many trucks to book. Below, the order has each day's trucks, Table I compares 1 to 8 trucks, and Table II has each box's dates.
 
 **Pin this plan** keeps a plan on all three plates in green, and lists what you've changed since. The plan and the pin are saved in the browser. Tabs share the pin, and each keeps its own plan until it's closed. A new tab starts from the plan that was changed last. A tab with a different plan says that its next change will replace that one, and offers it instead.
 
@@ -29,7 +29,7 @@ One plan and one pin are kept, so a second pin replaces the first. Plates I and 
 - **The advice and Table I compare flat numbers,** without your dates, and measure savings against your plan as it stands. If that beats them all, the advice is to keep it. In a tie, it's the flat number. While you have dates, even unused ones, no row is shown as your plan, and taking a flat number clears them.
 - **Find a cheaper booking** searches for the delay in hand. It replaces all your dates, unused ones too, and nothing else. Every row becomes a date of your own, with just the trucks that will run. If it finds nothing cheaper, it changes nothing. Afterward the plan costs no more than before or than any flat number, and no change to one date makes it cheaper. It may not be the cheapest of all.
 - **Copy the order** copies a line for each day with trips, with the trucks that will run and no prices.
-- **Undo** is offered after a search, and after all your dates are cleared. Like the one for "Back to the sample", it lasts until the next change or reload.
+- **Undo** is offered after a search, and after all your dates are cleared. It lasts until the next change or reload, or until you dismiss it.
 
 ## How the days are counted
 
@@ -48,18 +48,21 @@ The sample tariff is invented. A batch has up to 40 boxes, a day up to 8 trucks 
 
 The rules are in site/src/rules, which has no vars or views. These are **proved** for every plan:
 
-- **Every plan gets a bill,** at each delay and with each number of trucks, with no panic or endless search.
+- **Every plan gets a bill,** at each delay and with any booking, with no panic or endless search.
 - **Nothing moves on a closed day.** Discharge needs the terminal open, unloading needs the warehouse, and a truck needs both. A place is closed on exactly the weekdays and dates that the plan lists, and closing or reopening one leaves the others as they were.
-- **Nothing moves beyond the day's capacity.** No day has more collections or returns than trucks, more unloadings than the warehouse manages, or more full boxes waiting overnight than the yard holds.
+- **Nothing moves beyond the day's capacity.** No day has more collections or returns than its own trucks, more unloadings than the warehouse manages, or more full boxes waiting overnight than the yard holds. A day's trucks are its booking, or else "Trucks", and booking or clearing one date leaves the others as they were.
 - **No box goes back before it's unloaded,** and every box gets a journey.
 - **Boxes go in turn, each as early as it can.** The ship waits only for a closed terminal. A box waits only on a day when a place that it needs is closed, or the trucks, the warehouse or the yard have no room for it.
 - **The sums are what's owed,** counted as above: for each box, for the batch, and by the end of each day of the mounting bill, in each of the four charges. owing.stet says what's owed, and shares no code with the sums.
-- **The three plates' figures agree to the cent.** The boxes and the haulage add up to the bill. The mounting bill never falls, and ends at that bill on the day that the last box is back. Each point of Plate III, and each row of Table I, is the bill for that delay and number of trucks, even though the page reuses them when only those two change.
+- **The three plates' figures agree to the cent.** The boxes and the haulage add up to the bill. The mounting bill never falls, and ends at that bill on the day that the last box is back. Each point of Plate III is the bill for that delay with your dates, and each row of Table I is the bill for that number of trucks without them, even though the page reuses those figures.
 - **The lost free days** are the terminal's free days on which either place is closed, so that no truck can collect.
 - A stay within its free days costs nothing, and a shorter stay never costs more under the same tariff.
 
 These are **proved for calls that return**, so it's only tested that they never panic:
 
+- The order has just the days from discharge to the last return on which both places are open. Its rows take every box out once and back once, and their trips are the haulage billed.
+- The unused bookings are those that have no row. Whatever number such a date is given, every box moves as it did, at the same cost.
+- A search changes only the dates, and only if that costs less. It then books each row with the trucks that will run, and no other date. Changed or not, the plan then costs no more than any flat number, and no other number on any one date makes it cheaper. None of that relies on the quick sums in proposal.stet, which only suggest bookings.
 - The plan's total is the sum of the four charges owed, and the total that's compared for each number of trucks is the bill for booking them.
 - No number of trucks from 1 to 8 costs less than the one advised, and any smaller number costs more.
 - "At worst" is the highest total at any delay, and "Cheapest on" counts the delays at which no other number of trucks costs less.
@@ -68,7 +71,9 @@ These are **proved for calls that return**, so it's only tested that they never 
 The proofs stop where the page begins. These are **only tested**:
 
 - **That the page hands the rules the right plan.** Three `tested claim`s in app.stet are checked after each event of the page tests.
-- **That it shows their answers.** figures.tests reads back the three plates, the advice and both tables for 18 plans, and compares them with a plain day-by-day model. That model, in rules/model.tests, calls none of the rules' functions, and also checks the rules' dates and money on generated plans.
+- **That it shows their answers.** figures.tests reads back the three plates, the advice and the three tables for 24 plans, six of which have bookings, and compares them with a plain day-by-day model. That model, in rules/model.tests, calls none of the rules' functions, and also checks the rules' dates and money on generated plans.
+- **That the search ends, and finds good bookings.** It reaches the least that the sample can cost at four delays, and a second search changes nothing. Its speed was measured by hand: in Chromium, the slowest of 60 plans with 40 boxes took about half a second.
+- **The advice's words and savings, the copied order, Undo, and opening an older saved plan.** A browser's refusal to copy is only tested with a fake clipboard, outside the page.
 - **That a pinned plan stays as it was.** All three plates are compared with the model after every setting has changed, after a reload and a swap, and while two tabs change their plans.
 - **That no open tab loses its plan,** while three of them take random turns to change, reload and close.
 - **That the keys reach every caption that a mouse can,** and that a scroll, a pinch or one of the browser's shortcuts leaves the plan alone.
@@ -78,8 +83,9 @@ These are **checked at run time**: that each entry is in range, and that the two
 
 ## Stet's parts
 
-The page uses the starter's look, restyled as paper and always light, with extra/data_table, icons and toasts. It leaves out three parts that might have fitted:
+The page uses the starter's look, restyled as paper and always light, with extra/data_table, icons, notices and toasts. It leaves out four parts that might have fitted:
 
 - widgets/tooltips, since a plate's readings go in its caption, where a finger can get them and they cover nothing.
 - widgets/tabs, since the plates are meant to be seen together.
-- extra/undo, since the only Undo is the single step after "Back to the sample".
+- extra/undo, since each Undo is a single step that ends with the next change.
+- extra/data_table's grid, since the order has only one column to edit, and its − and + buttons suit a finger better than a cell cursor does.
