@@ -21,6 +21,8 @@ The arrow keys work on each plate too, and Escape puts a ribbon's sums away. Abo
 
 One plan and one pin are kept, so a second pin replaces the first. Plates I and II line the two plans up by discharge, and Plate III by days of delay. The dates and shading belong to the plan in hand, so a pinned box can seem to move on a closed day.
 
+Among the changes since the pin, a date that was booked, changed or cleared is named only if the two plans give it different numbers of trucks, whether by a booking or by "Trucks". Both numbers are shown. The other such dates are just counted.
+
 ## Booking trucks by the date
 
 - **Any date can have its own number of trucks,** from 0 to 8, which limits both its collections and its returns. Other dates use "Trucks", and changing that keeps your dates, even one that has the same number. With 0 trucks, unloading and charges go on, and the day is neither closed nor a lost free day.
@@ -30,6 +32,14 @@ One plan and one pin are kept, so a second pin replaces the first. Plates I and 
 - **Find a cheaper booking** searches for the delay in hand. It replaces all your dates, unused ones too, and nothing else. Every row becomes a date of your own, with just the trucks that will run. If it finds nothing cheaper, it changes nothing. Afterward the plan costs no more than before or than any flat number, and no change to one date makes it cheaper. It may not be the cheapest of all.
 - **Copy the order** copies a line for each day with trips, with the trucks that will run and no prices.
 - **Undo** is offered after a search, and after all your dates are cleared. It lasts until the next change or reload, or until you dismiss it.
+
+## Waiving part of the demurrage
+
+- **"Share waived"** is a percentage from 0 to 100, with up to two decimals. It's saved, pinned and swapped with its plan. The sample has 0, and so does a plan that was saved without one.
+- **The carrier writes one credit note for the batch:** that share of the batch's demurrage, to the nearest cent, with half a cent going to you. The page states it under the demurrage, unless it's nothing. Detention, the yard and haulage aren't waived, and no box moves differently.
+- **Demurrage is always shown after the waiver,** and the advice and the search go by that. A ribbon's sums give the contract's rates, and then the amount waived.
+- **The boxes share the credit note to the cent.** Each gets its own share, rounded down. The cents that are left go one each to the boxes that lost most by that, and in a tie to the earlier box. So two boxes with the same stay can differ by a cent.
+- **By the end of each day,** you owe the contract's demurrage so far, less the share of it, rounded as the credit note is. So two days with the same charges can differ by a cent too.
 
 ## How the days are counted
 
