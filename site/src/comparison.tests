@@ -103,12 +103,20 @@ test "a booking is saved, pinned and swapped with its plan" {
   tab.reload()
   expect total_of(tab) == "$5,075.00"
   expect text_of(tab, "#comparison p")
-    == "Pinned at $3,925.00. This plan costs $1,150.00 more. Trucks on Tue 16 Mar 2027: 6 → as usual."
+    == "Pinned at $3,925.00. This plan costs $1,150.00 more. Trucks on Tue 16 Mar 2027: 6 → 2."
   expect_pinned(tab, six_on_tuesday())
   tab.click("Swap the two")
   tab.reload()
   expect total_of(tab) == "$3,925.00" and tab.value("Trucks on Tue 16 Mar") == "6"
   expect_pinned(tab, sample)
+}
+
+test "after a search, the changes name the date that matters and count the rest" {
+  tab = open_tab("/")
+  tab.click("Pin this plan")
+  tab.click("Find a cheaper booking")
+  expect text_of(tab, "#comparison em")
+    == "Trucks on Tue 16 Mar 2027: 2 → 6; 7 other dates booked or cleared, with the same trucks."
 }
 
 test "any plan can be pinned beside any other" {

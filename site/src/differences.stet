@@ -1,5 +1,5 @@
 // Says in words what has changed between two plans.
-import ./rules/calendar { Calendar, Day, Place }
+import ./rules/calendar { Calendar, Place }
 import ./rules/plan { Plan }
 import ./rules/tariff { Tariff }
 import ./words { full_date, lateness, money }
@@ -42,18 +42,21 @@ fn bands(tariff: Tariff) -> Text {
     + "{tariff.second_days} × {money(tariff.second_rate)}, then {money(tariff.last_rate)}"
 }
 
+// A search books every row, mostly with the trucks that it had, so those dates are only counted.
 fn booking_changes(from: Plan, to: Plan) -> List<Text> {
-  var changes = List<Text>()
+  var changes = List<Text>(), alike = 0
   for day in Set.of((from.bookings.keys() + to.bookings.keys()).sorted()) {
-    (was, now) = (booking(from, day), booking(to, day))
-    if was != now { changes.push("Trucks on {full_date(day)}: {was} → {now}") }
+    if from.booking_on(day) == to.booking_on(day) { continue }
+    (was, now) = (from.trucks_on(day), to.trucks_on(day))
+    if was == now { alike += 1 } else { changes.push("Trucks on {full_date(day)}: {was} → {now}") }
+  }
+
+  if alike > 0 {
+    noun = if changes.is_empty() { "date" } else { "other date" }
+    changes.push("{alike.with_noun(noun, "{noun}s")} booked or cleared, with the same trucks")
   }
 
   changes
-}
-
-fn booking(plan: Plan, day: Day) -> Text {
-  if plan.booking_on(day) is some(trucks) { "{trucks}" } else { "as usual" }
 }
 
 fn closure_changes(place: Place, from: Calendar, to: Calendar) -> List<Text> {

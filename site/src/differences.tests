@@ -46,12 +46,26 @@ test "a day that a saved plan closes twice is named once" {
   expect differences(sample, plan) == ["Terminal closed on Mondays"]
 }
 
-test "each date that's booked, changed or cleared is named, in order" {
+test "each date whose trucks have changed is named with both numbers, in order" {
   from = six_on_tuesday().with_booking(march(18), 1).with_booking(march(19), 5)
   to = from.without_booking(march(18)).with_booking(march(16), 0).with_booking(march(1), 2)
   expect differences(from, to) == [
-    "Trucks on Mon 1 Mar 2027: as usual → 2",
     "Trucks on Tue 16 Mar 2027: 6 → 0",
-    "Trucks on Thu 18 Mar 2027: 1 → as usual",
+    "Trucks on Thu 18 Mar 2027: 1 → 2",
+    "1 other date booked or cleared, with the same trucks",
+  ]
+}
+
+test "dates that keep their trucks are still a change, so the plans can be swapped" {
+  (from, to) = (sample.with_booking(march(15), 2), sample.with_booking(march(16), 2))
+  expect differences(from, to) == ["2 dates booked or cleared, with the same trucks"]
+}
+
+test "a date without a booking has its own plan's number of trucks" {
+  to = sample.flat(3).with_booking(march(15), 2).with_booking(march(16), 3)
+  expect differences(sample, to) == [
+    "Trucks 2 → 3",
+    "Trucks on Tue 16 Mar 2027: 2 → 3",
+    "1 other date booked or cleared, with the same trucks",
   ]
 }
