@@ -1,6 +1,6 @@
 // A charge that starts after some free days, and whose daily rate rises in three bands.
 
-// All money is in whole cents, so nothing is ever rounded.
+// All money is in whole cents, so nothing is rounded but a waiver.
 pub type Cents = Int
 pub type Rate = Int where 0 <= it <= 999_999
 
