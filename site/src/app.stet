@@ -162,7 +162,7 @@ view Page() {
       <div class="appendix">
         <Order bill={@bill} plan={edit @plan} on.clear={book_flat(@plan.trucks)}/>
         <TruckTable plan={@plan} fleets={@fleets} on.book={book_flat(value)}/>
-        <Timetable schedule={@bill.schedule}/>
+        <Timetable bill={@bill}/>
         <Notes/>
       </div>
     </main>

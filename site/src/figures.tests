@@ -7,7 +7,7 @@ import ./rules/calendar { Calendar, Closures, PlanDay, day_of }
 import ./rules/model { Ledger, at_every_delay, can_drive, sum_of, trucks_booked }
 import ./rules/plan { Plan }
 import ./rules/tariff { Tariff }
-import ./rules/trials { extreme_plan, random_booked_plan, random_plan }
+import ./rules/trials { extreme_plan, random_booked_plan, random_plan, random_waived_plan }
 
 with test_tabs
 
@@ -31,6 +31,7 @@ pub const winter = Plan {
     second_rate: 151_29,
     last_rate: 310_03,
   },
+  waiver: 37_19,
   detention: Tariff {
     free_days: 2,
     first_days: 1,
@@ -147,8 +148,9 @@ fn expect_last_ribbon(tab: BrowserTab, plan: Plan, ledger: Ledger) {
 
   tab.click(css(ribbon))
   working = text_of(tab, "#ribbons .caption").replace(" days", "").replace(" day", "")
+  waived = if box.waived > 0 { ", less {dollars(box.waived)} waived" } else { "" }
   expect working.starts_with(
-    "Box {plan.boxes} costs {dollars(box.total())}. Terminal: {written(inside)}. Outside: {written(outside)}."
+    "Box {plan.boxes} costs {dollars(box.total())}. Terminal: {written(inside)}{waived}. Outside: {written(outside)}."
   )
 }
 
@@ -271,6 +273,12 @@ test "the page has the model's figures for random plans" {
 test "the page has the model's figures for random plans with bookings" {
   set_time_limit(120s)
   plan = random_booked_plan(each(20..26))
+  expect_figures(open_plan(plan), plan)
+}
+
+test "the page has the model's figures for random plans with a share waived" {
+  set_time_limit(120s)
+  plan = random_waived_plan(each(30..34))
   expect_figures(open_plan(plan), plan)
 }
 

@@ -1,7 +1,7 @@
 // Plate I has a ribbon for each container, from discharge to empty return.
 import ../rules/bill { Bill }
 import ../rules/calendar { Day }
-import ../rules/charges { Charge, box_total, trip_count }
+import ../rules/charges { Charge, trip_count }
 import ../rules/order { hauling_days }
 import ../rules/plan { Plan }
 import ../rules/schedule { Journey }
@@ -53,7 +53,7 @@ pub view Ribbons(bill: Bill, pinned: [Journey], timeline: Timeline) {
       />
     </div>
     <RibbonKey has_own_dates={not own_dates(bill).is_empty()} has_pinned={not pinned.is_empty()}/>
-    <p class="caption" aria-live="polite">{caption(bill.schedule, @chosen)}</p>
+    <p class="caption" aria-live="polite">{caption(bill, @chosen)}</p>
   </Plate>
 }
 
@@ -81,7 +81,7 @@ view Drawing(bill: Bill, pinned: [Journey], timeline: Timeline, chosen: Int?, on
         <text class="faded" x="-7" y="4" text-anchor="end">"{row + 1}"</text>
         if journeys.get(row) is some(box) {
           <Ribbon plan={plan} box={box} columns={columns} thickness={thickness}/>
-          <Sum cents={box_total(plan, box)}/>
+          <Sum cents={bill.boxes[row].total()}/>
         }
         if pinned.get(row) is some(box) {
           <PinnedThread box={box} columns={columns} y={thickness * 0.6 + 1.0}/>

@@ -1,13 +1,15 @@
 // The caption of Plate I, which writes out a box's charges so that an invoice can be checked.
-import ../rules/charges { box_total, outside_days, terminal_days, yard_nights }
+import ../rules/bill { Bill, BoxBill }
+import ../rules/charges { outside_days, terminal_days, yard_nights }
 import ../rules/plan { Plan }
 import ../rules/schedule { Journey, Schedule }
 import ../rules/tariff { Band, Tariff }
 import ../words { date, money }
 
-pub fn caption(schedule: Schedule, chosen: Int?) -> Text {
+pub fn caption(bill: Bill, chosen: Int?) -> Text {
+  schedule = bill.schedule
   if chosen is some(row) and schedule.journeys.get(row) is some(box) {
-    return working(schedule.plan, row + 1, box)
+    return working(schedule.plan, row + 1, box, bill.boxes[row])
   }
 
   "{deadline(schedule)} {overstays(schedule)} Touch a ribbon to see its sums."
@@ -26,10 +28,11 @@ fn overstays(schedule: Schedule) -> Text {
   "Of {boxes.size.with_noun("box", "boxes")}, {inside} will overstay there and {outside} outside."
 }
 
-fn working(plan: Plan, number: Int, box: Journey) -> Text {
-  var text = "Box {number} costs {money(box_total(plan, box))}. "
-  text.add("Terminal: {stay(plan.demurrage, terminal_days(box))}. ")
-  text.add("Outside: {stay(plan.detention, outside_days(box))}.")
+fn working(plan: Plan, number: Int, box: Journey, owed: BoxBill) -> Text {
+  var text = "Box {number} costs {money(owed.total())}. "
+  text.add("Terminal: {stay(plan.demurrage, terminal_days(box))}")
+  if owed.waived > 0 { text.add(", less {money(owed.waived)} waived") }
+  text.add(". Outside: {stay(plan.detention, outside_days(box))}.")
   nights = yard_nights(box)
   if nights > 0 {
     text.add(" Yard: {nights.with_noun("night", "nights")} at {money(plan.yard_rate)}.")

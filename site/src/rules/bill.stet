@@ -1,10 +1,11 @@
 // The figures that the plates show for one plan.
 import ./agreement { a_day_adds_to_the_batch, nothing_is_owed_before_discharge }
-import ./charges { Charge, box_total, for_batch, for_day }
-import ./owing { batch_owes }
+import ./charges { Charge, for_batch, for_box, for_day }
+import ./owing { batch_owes, batch_runs_up }
 import ./plan { Plan, max_boxes }
 import ./schedule { Schedule }
 import ./tariff { Cents, max_rate }
+import ./waiver { Share, credit_note, share_out }
 
 pub data Amounts {
   demurrage: Cents = 0,
@@ -33,6 +34,10 @@ pub fn Amounts.get(self, charge: Charge) -> Cents {
 
 pub fn Amounts.total(self) -> Cents { @demurrage + @detention + @storage + @haulage }
 
+fn Amounts.after_waiver(self, share: Share) -> Amounts {
+  Amounts { ..self, demurrage: @demurrage - credit_note(@demurrage, share) }
+}
+
 spec fn is_owed_by(owed: Amounts, schedule: Schedule, day: Int) -> Bool {
   owed.demurrage == batch_owes(schedule, :demurrage, day)
     and owed.detention == batch_owes(schedule, :detention, day)
@@ -45,17 +50,34 @@ pub fn owed_for(schedule: Schedule) -> Amounts {
   claim never panics
   claim terminates
 
-  amounts(charge => for_batch(schedule, charge))
+  amounts(charge => for_batch(schedule, charge)).after_waiver(schedule.plan.waiver)
+}
+
+// What one box pays. Its part of the credit note, `waived`, is already off its demurrage.
+pub data BoxBill { demurrage: Cents, detention: Cents, storage: Cents, waived: Cents }
+
+pub fn BoxBill.total(self) -> Cents { @demurrage + @detention + @storage }
+
+fn box_bills(schedule: Schedule) -> List<BoxBill> {
+  (plan, boxes) = (schedule.plan, schedule.journeys)
+  demurrage = boxes.map(box => for_box(plan, box, :demurrage))
+  waived = share_out(demurrage, plan.waiver)
+  List.filled_by(boxes.size, i => BoxBill {
+    demurrage: demurrage[i] - waived[i],
+    detention: for_box(plan, boxes[i], :detention),
+    storage: for_box(plan, boxes[i], :storage),
+    waived: waived[i],
+  })
 }
 
 pub type Bill {
   pub readonly schedule: Schedule,
   pub readonly owed: Amounts,
+  pub readonly boxes: List<BoxBill>,    // One for each of the schedule's journeys.
   pub readonly running: List<Amounts>,  // What's owed by the end of each of the schedule's days.
 }
   // The ribbons and the trucks add up to the bill, and the mounting bill ends at it.
-  claim @schedule.journeys.sum(box => box_total(@schedule.plan, box)) + @owed.haulage
-    == @owed.total()
+  claim @boxes.sum(box => box.total()) + @owed.haulage == @owed.total()
   claim @running.last() == @owed
   claim @running.size == @schedule.last_day - @schedule.first_day + 1
   // Each day's figure is what's owed by the end of that day.
@@ -69,7 +91,12 @@ pub fn Bill.new(plan: Plan) -> Bill {
   claim terminates
 
   schedule = Schedule(plan)
-  Bill { owed: owed_for(schedule), running: running_totals(schedule), schedule }
+  Bill {
+    owed: owed_for(schedule),
+    boxes: box_bills(schedule),
+    running: running_totals(schedule),
+    schedule,
+  }
 }
 
 fn running_totals(schedule: Schedule) -> List<Amounts> {
@@ -78,24 +105,26 @@ fn running_totals(schedule: Schedule) -> List<Amounts> {
   claim every i, owed in result { is_owed_by(owed, schedule, schedule.first_day + i) }
   claim every i in 1..result.size { result[i - 1].total() <= result[i].total() }
 
-  prove every charge: Charge { batch_owes(schedule, charge, schedule.first_day - 1) == 0 } by {
+  prove every charge: Charge { batch_runs_up(schedule, charge, schedule.first_day - 1) == 0 } by {
     nothing_is_owed_before_discharge(schedule, charge)
   }
 
   var running = List<Amounts>(), so_far = Amounts {}
   for at, day in schedule.days() {
-    invariant is_owed_by(so_far, schedule, schedule.first_day + at - 1)
-    invariant at == 0 or running.last() == so_far
+    invariant every charge: Charge {
+      so_far.get(charge) == batch_runs_up(schedule, charge, schedule.first_day + at - 1)
+    }
+
     invariant running.size == at
     invariant every charge: Charge { 0 <= so_far.get(charge) <= at * max_boxes * max_rate }
     invariant every i, owed in running { is_owed_by(owed, schedule, schedule.first_day + i) }
 
     so_far = amounts(charge => so_far.get(charge) + for_day(schedule, charge, day))
-    prove every charge: Charge { so_far.get(charge) == batch_owes(schedule, charge, day) } by {
+    prove every charge: Charge { so_far.get(charge) == batch_runs_up(schedule, charge, day) } by {
       a_day_adds_to_the_batch(schedule, charge, day)
     }
 
-    running.push(so_far)
+    running.push(so_far.after_waiver(schedule.plan.waiver))
   }
 
   running

@@ -1,4 +1,3 @@
-import ./charges { for_box }
 import ./model { Ledger }
 import ./plan { sample }
 import ./trials { Trial, march, six_on_tuesday }
@@ -29,6 +28,19 @@ test "the charges go on through a day with no trucks" {
   expect bill.schedule.last_day == march(24)
 }
 
+test "a waiver comes off the demurrage alone" {
+  expect Bill(Plan { ..six_on_tuesday(), waiver: 40_00 }).owed
+    == Amounts { demurrage: 432_00, detention: 600_00, storage: 405_00, haulage: 2200_00 }
+}
+
+test "the boxes and the days come to the bill when a share falls between cents" {
+  // Rounding each box by itself would waive $1,104.90, where the credit note is $1,104.89.
+  bill = Bill(Plan { ..sample, waiver: 33_33 })
+  expect bill.owed.demurrage == 3315_00 - 1104_89 and bill.running.last() == bill.owed
+  expect bill.boxes[6..].map(box => box.waived)
+    == [40_00, 39_99, 79_99, 79_99, 119_99, 119_99, 312_47, 312_47]
+}
+
 test "any plan gets a bill" (trial: Trial) {
   bill = Bill(trial.plan())
   expect bill.running.last() == bill.owed
@@ -39,9 +51,10 @@ test "each box and each day costs what the plain model charges" (trial: Trial) {
   (bill, ledger) = (Bill(plan), Ledger(plan))
   expect bill.owed == ledger.owed() and bill.total() == ledger.total()
   expect bill.running == ledger.entries.map(entry => entry.owed)
-  for i, box in bill.schedule.journeys {
-    expect for_box(plan, box, :demurrage) == ledger.boxes[i].demurrage
-    expect for_box(plan, box, :detention) == ledger.boxes[i].detention
-    expect for_box(plan, box, :storage) == ledger.boxes[i].storage
-  }
+  expect bill.boxes == ledger.boxes.map(box => BoxBill {
+    demurrage: box.demurrage,
+    detention: box.detention,
+    storage: box.storage,
+    waived: box.waived,
+  })
 }

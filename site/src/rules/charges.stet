@@ -1,8 +1,8 @@
-// What a schedule costs. Each charge is worked out in two ways, box by box and day by day, and
-// agreement.stet proves that both come to what's owed.
+// What a schedule costs at the contract's rates, before any waiver. Each charge is worked out in
+// two ways, box by box and day by day, and agreement.stet proves that both come to the same.
 import ./agreement { bands_add_up }
 import ./calendar { Day }
-import ./owing { batch_owes, box_owes, trips_needed }
+import ./owing { batch_runs_up, box_runs_up, trips_needed }
 import ./plan { Plan, max_boxes }
 import ./schedule { Journey, Schedule }
 import ./tariff { Cents, Tariff, max_rate }
@@ -20,7 +20,7 @@ pub fn outside_days(box: Journey) -> Int { box.returned - box.collected + 1 }
 pub fn yard_nights(box: Journey) -> Int { box.unloaded - box.collected }
 
 pub fn for_box(plan: Plan, box: Journey, charge: Charge) -> Cents {
-  claim result == box_owes(plan, box, charge, box.returned)
+  claim result == box_runs_up(plan, box, charge, box.returned)
   claim 0 <= result <= max_rate * (box.returned + 1)
 
   proof bands_add_up(plan.demurrage, terminal_days(box))
@@ -33,14 +33,6 @@ pub fn for_box(plan: Plan, box: Journey, charge: Charge) -> Cents {
   }
 }
 
-pub fn box_total(plan: Plan, box: Journey) -> Cents {
-  for_box(plan, box, :demurrage) + for_box(plan, box, :detention) + for_box(plan, box, :storage)
-}
-
-pub proof fn a_box_pays_every_charge(plan: Plan, box: Journey) {
-  claim box_total(plan, box) == Charge.all.sum(charge => box_owes(plan, box, charge, box.returned))
-}
-
 pub fn trip_count(schedule: Schedule) -> Int {
   claim result == range_list(schedule.first_day, schedule.last_day + 1)
     .sum(day => trips_needed(schedule.journeys, day))
@@ -49,7 +41,7 @@ pub fn trip_count(schedule: Schedule) -> Int {
 }
 
 pub fn for_batch(schedule: Schedule, charge: Charge) -> Cents {
-  claim result == batch_owes(schedule, charge, schedule.last_day)
+  claim result == batch_runs_up(schedule, charge, schedule.last_day)
   claim 0 <= result <= max_boxes * max_rate * (schedule.last_day + 1)
 
   if charge == :haulage { return schedule.plan.trip_rate * trip_count(schedule) }

@@ -14,6 +14,7 @@ pub data Container {
   demurrage: Int = 0,
   detention: Int = 0,
   storage: Int = 0,
+  waived: Int = 0,
 }
 
 pub fn Container.total(self) -> Int { @demurrage + @detention + @storage }
@@ -34,6 +35,7 @@ pub fn Ledger.new(plan: Plan) -> Ledger {
 
   var boxes = move_boxes(plan, discharged)
   entries = charge_boxes(plan, discharged, edit boxes)
+  credit_boxes(plan, edit boxes)
   Ledger { discharged, lost_days, boxes, entries }
 }
 
@@ -114,8 +116,9 @@ fn charge_boxes(plan: Plan, discharged: Int, edit boxes: List<Container>) -> Lis
 
     trips = max(boxes.count(box => box.collected == day), boxes.count(box => box.returned == day))
     haulage += trips * plan.trip_rate
+    demurrage = boxes.sum(box => box.demurrage)
     owed = Amounts {
-      demurrage: boxes.sum(box => box.demurrage),
+      demurrage: demurrage - credit_for(plan, demurrage),
       detention: boxes.sum(box => box.detention),
       storage: boxes.sum(box => box.storage),
       haulage,
@@ -126,6 +129,23 @@ fn charge_boxes(plan: Plan, discharged: Int, edit boxes: List<Container>) -> Lis
   }
 
   entries
+}
+
+fn credit_for(plan: Plan, demurrage: Int) -> Int {
+  exact = demurrage * plan.waiver
+  (below, above) = (exact.floor_div(10_000), exact.ceil_div(10_000))
+  if exact - below * 10_000 < above * 10_000 - exact { below } else { above }
+}
+
+// Rounds each box's share down, and lines the boxes up for the spare cents by what they lost.
+fn credit_boxes(plan: Plan, edit boxes: List<Container>) {
+  exact = boxes.map(box => box.demurrage * plan.waiver)
+  spare = credit_for(plan, boxes.sum(box => box.demurrage)) - exact.sum(it => it / 10_000)
+  queue = List.filled_by(boxes.size, i => i).sorted_by(i => (-(exact[i] % 10_000), i))
+  for place, i in queue {
+    boxes[i].waived = exact[i] / 10_000 + if place < spare { 1 } else { 0 }
+    boxes[i].demurrage -= boxes[i].waived
+  }
 }
 
 fn daily_rate(tariff: Tariff, days_before: Int) -> Int {

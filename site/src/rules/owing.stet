@@ -15,7 +15,8 @@ pub spec fn price_of_stay(tariff: Tariff, days: Int) -> Int {
   range_list(1, days + 1).sum(nth => price_of_day(tariff, nth))
 }
 
-pub spec fn box_owes(plan: Plan, box: Journey, charge: Charge, last: Int) -> Int {
+// A charge is run up at the contract's rates, before any of it is waived.
+pub spec fn box_runs_up(plan: Plan, box: Journey, charge: Charge, last: Int) -> Int {
   match charge {
     :demurrage => price_of_stay(plan.demurrage, min(last, box.collected) - box.discharged + 1)
     :detention => price_of_stay(plan.detention, min(last, box.returned) - box.collected + 1)
@@ -28,8 +29,21 @@ pub spec fn trips_needed(boxes: [Journey], day: Int) -> Int {
   max(boxes.count(box => box.collected == day), boxes.count(box => box.returned == day))
 }
 
-pub spec fn batch_owes(schedule: Schedule, charge: Charge, last: Int) -> Int {
+pub spec fn batch_runs_up(schedule: Schedule, charge: Charge, last: Int) -> Int {
   (plan, boxes) = (schedule.plan, schedule.journeys)
-  if charge != :haulage { return boxes.sum(box => box_owes(plan, box, charge, last)) }
+  if charge != :haulage {
+    return boxes.sum(box => box_runs_up(plan, box, charge, last))
+  }
+
   plan.trip_rate * range_list(schedule.first_day, last + 1).sum(day => trips_needed(boxes, day))
+}
+
+// A share of a sum, to the nearest cent, and upward from half a cent.
+pub spec fn nearest_cent(sum: Int, share: Int) -> Int {
+  sum * share / 10_000 + if sum * share % 10_000 >= 5_000 { 1 } else { 0 }
+}
+
+pub spec fn batch_owes(schedule: Schedule, charge: Charge, last: Int) -> Int {
+  run_up = batch_runs_up(schedule, charge, last)
+  if charge == :demurrage { run_up - nearest_cent(run_up, schedule.plan.waiver) } else { run_up }
 }

@@ -2,6 +2,7 @@
 import json { Json }
 import ./calendar { Calendar, Closures, Day, PlanDay, day_of }
 import ./tariff { Rate, Tariff }
+import ./waiver { Share }
 
 pub const max_delay = 28
 pub const max_boxes = 40
@@ -33,6 +34,7 @@ pub data Plan {
   yard_places: YardPlaces,
   yard_rate: Rate,  // For one full box and one night.
   demurrage: Tariff,
+  waiver: Share = 0,  // Of the demurrage.
   detention: Tariff,
   calendar: Calendar,
 }

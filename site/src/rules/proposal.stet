@@ -6,6 +6,7 @@ import ./order { hauling_days }
 import ./plan { BookedDay, DayTrucks, Plan, max_trucks }
 import ./schedule { Schedule }
 import ./tariff { Cents }
+import ./waiver { credit_note }
 
 // A day on which the warehouse works.
 data Workday { day: Day, can_haul: Bool }
@@ -49,7 +50,7 @@ fn Pricer.best_change(edit self, draft: Draft) -> Draft? {
 
 // Days beyond the end of `trucks` have the plan's usual number.
 fn Pricer.price(edit self, trucks: [DayTrucks]) -> Draft {
-  var trips = List<DayTrucks>(), cost = 0
+  var trips = List<DayTrucks>(), cost = 0, demurrage = 0
   var collected = List<Day>(), unloaded = 0, returned = 0, at = 0
   while returned < @plan.boxes {
     if at == @workdays.size { @add_workday() }
@@ -60,7 +61,8 @@ fn Pricer.price(edit self, trucks: [DayTrucks]) -> Draft {
       out = min(booked, min(room, @plan.boxes - collected.size))
       back = min(booked, unloaded - returned)
       trips.push(max(out, back))
-      cost += max(out, back) * @plan.trip_rate + out * @plan.demurrage.charge(day - @discharged + 1)
+      cost += max(out, back) * @plan.trip_rate
+      demurrage += out * @plan.demurrage.charge(day - @discharged + 1)
       for _ in 0..out { collected.push(day) }
       for _ in 0..back {
         cost += @plan.detention.charge(day - collected[returned] + 1)
@@ -76,7 +78,7 @@ fn Pricer.price(edit self, trucks: [DayTrucks]) -> Draft {
     at += 1
   }
 
-  Draft { trips, cost }
+  Draft { trips, cost: cost + demurrage - credit_note(demurrage, @plan.waiver) }
 }
 
 fn Pricer.add_workday(edit self) {

@@ -1,10 +1,16 @@
 import ./model { Ledger, can_drive }
 import ./plan { sample }
-import ./trials { Trial, extreme_plan, march, random_booked_plan, six_on_tuesday }
+import ./trials {
+  Trial, extreme_plan, march, random_booked_plan, random_waived_plan, six_on_tuesday,
+}
 
 test "the search reaches the least that the sample can cost" {
   expect [0, 4, 10, 17].map(delay => cost(search(Plan { ..sample, delay })))
     == [2965_00, 3925_00, 4680_00, 6950_00]
+}
+
+test "the search goes by what's paid after a waiver" {
+  expect cost(search(Plan { ..sample, waiver: 40_00 })) <= 3414_00
 }
 
 test "a booking that can't be bettered keeps its idle trucks and its unused dates" {
@@ -45,4 +51,9 @@ test "the search keeps its rules for evenly spread plans, and for the longest" {
   set_time_limit(120s)
   seed = each(0..=40)
   expect_sound_search(if seed == 40 { extreme_plan() } else { random_booked_plan(seed) })
+}
+
+test "the search keeps its rules with a share waived" {
+  set_time_limit(120s)
+  expect_sound_search(random_waived_plan(each(0..20)))
 }

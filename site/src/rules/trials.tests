@@ -63,6 +63,13 @@ pub fn random_booked_plan(seed: Int) -> Plan {
   plan
 }
 
+// A random plan with a share waived, and with bookings if its seed is odd.
+pub fn random_waived_plan(seed: Int) -> Plan {
+  var rng = random.new(seed + 2)
+  plan = if seed % 2 == 1 { random_booked_plan(seed) } else { random_plan(seed) }
+  Plan { ..plan, waiver: 1 + rng.below(100_00) }
+}
+
 fn random_tariff(edit rng: random.Rng) -> Tariff {
   Tariff {
     free_days: rng.below(8),

@@ -2,9 +2,8 @@
 import fields
 import extra/data_table { Query, column }
 import ../plates/plate { Plate }
-import ../rules/charges { box_total, for_box }
+import ../rules/bill { Bill }
 import ../rules/plan { max_boxes }
-import ../rules/schedule { Schedule }
 import ../words { date, money }
 
 data Row {
@@ -20,17 +19,17 @@ data Row {
 
 Row is fields.Fields
 
-fn row_for(schedule: Schedule, index: Int) -> Row {
-  (plan, box) = (schedule.plan, schedule.journeys[index])
+fn row_for(bill: Bill, index: Int) -> Row {
+  (box, owed) = (bill.schedule.journeys[index], bill.boxes[index])
   Row {
     box: index + 1,
     collected: box.collected,
     unloaded: box.unloaded,
     returned: box.returned,
-    demurrage: for_box(plan, box, :demurrage),
-    detention: for_box(plan, box, :detention),
-    storage: for_box(plan, box, :storage),
-    total: box_total(plan, box),
+    demurrage: owed.demurrage,
+    detention: owed.detention,
+    storage: owed.storage,
+    total: owed.total(),
   }
 }
 
@@ -47,7 +46,7 @@ fn cell_text(row: Row, field: Str) -> Text {
   }
 }
 
-pub view Timetable(schedule: Schedule) {
+pub view Timetable(bill: Bill) {
   // Every batch fits on one page.
   var query = Query { page_size: max_boxes }
 
@@ -61,7 +60,7 @@ pub view Timetable(schedule: Schedule) {
     column("storage", "Yard"),
     column("total", "Box’s total"),
   ]
-  live rows = List.filled_by(schedule.journeys.size, index => row_for(schedule, index))
+  live rows = List.filled_by(bill.boxes.size, index => row_for(bill, index))
   live table =
     data_table.table(@rows, row => "{row.box}", @columns, @query, on.query: @query = value)
 
