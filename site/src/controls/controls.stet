@@ -2,7 +2,7 @@
 import ../rules/plan { Plan, max_boxes, max_delay, max_trucks, max_unloading, sample }
 import ../words { date }
 import ./closed_days { ClosedDayFields }
-import ./fields { DateField, Group, Line, RateField, Stepper }
+import ./fields { DateField, Group, Line, RateField, ShareField, Stepper }
 import ./tariff_fields { TariffFields }
 
 pub view Suppositions(edit plan: Plan) {
@@ -54,7 +54,9 @@ pub view Particulars(edit plan: Plan) {
     title="Demurrage"
     free_label="Free days at the terminal"
     tariff={edit @plan.demurrage}
-  />
+  >
+    <Line label="Share waived"><ShareField name="Share waived" share={edit @plan.waiver}/></Line>
+  </TariffFields>
   <TariffFields title="Detention" free_label="Free days outside" tariff={edit @plan.detention}/>
   <Group title="Yard and haulage">
     <Line label="A box’s night in the yard">

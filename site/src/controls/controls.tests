@@ -76,6 +76,18 @@ test "a rate can have a comma between its thousands" {
   expect total_of(tab) == "$21,075.00"
 }
 
+test "a share that isn't from 0 to 100 with two decimals is turned down, with what to type" {
+  set_time_limit(120s)
+  tab = open_tab("/")
+  enter(tab, "Share waived", "40")
+  enter(tab, "Share waived", each("100.01", "-1", "12.345", "half", "50%", ""))
+  tab.focus("Containers")
+  expect tab.value("Share waived") == "40.00" and total_of(tab) == "$3,749.00"
+  expect tab.is_visible(
+    "Type a share from 0 to 100, such as 40 or 33.33, with no % and at most two decimals."
+  )
+}
+
 test "a step follows on from a count that was typed and not yet entered" {
   tab = open_tab("/")
   tab.type("Containers", "20")

@@ -5,8 +5,10 @@ import time
 import widgets/toasts
 import ../rules/calendar { PlanDay, date_of }
 import ../rules/tariff { Rate }
+import ../rules/waiver { Share }
 
 type Dollars = Decimal(2)
+type Percent = Decimal(2)
 
 pub view Group(title: Str, children: view(), ...fieldset) {
   <fieldset ...>
@@ -76,13 +78,40 @@ pub view RateField(name: Str, edit rate: Rate) {
       on.change={enter(value)}
     />
   </span>
+  <Help name={name} text="Type a rate such as 130 or 12.35, with no $ and at most two decimals."/>
+}
 
-  // Stet reads the entry in the person's own language, but doesn't say what it wanted instead.
+const share_help =
+  "Type a share from 0 to 100, such as 40 or 33.33, with no % and at most two decimals."
+
+pub view ShareField(name: Str, edit share: Share) {
+  // The entry is optional, or a blank one would be put back without a word.
+  fn enter(typed: Percent?) {
+    if typed is some(percent) and Share.of(percent.units) is some(entered) {
+      @share = entered
+    } else {
+      toasts.show(share_help, kind: :warning)
+    }
+  }
+
+  <span class="money">
+    <input
+      class="rate"
+      inputmode="decimal"
+      aria-label={name}
+      value={some(Percent.units(@share))}
+      on.change={enter(value)}
+    />
+    "%"
+  </span>
+  <Help name={name} text={share_help}/>
+}
+
+// Stet reads an entry in the person's own language, but doesn't say what it wanted instead.
+view Help(name: Str, text: Str) {
   <Notices class="rate-help">
     view show(notice) {
-      if notice.kind == :invalid and notice.text.starts_with(name) {
-        "Type a rate such as 130 or 12.35, with no $ and at most two decimals."
-      }
+      if notice.kind == :invalid and notice.text.starts_with(name) { {text} }
     }
   </Notices>
 }

@@ -2,7 +2,12 @@
 import ../rules/tariff { BandDays, Rate, Tariff, max_days }
 import ./fields { CountField, Group, Line, RateField, Stepper }
 
-pub view TariffFields(title: Str, free_label: Str, edit tariff: Tariff) {
+pub view TariffFields(
+  title: Str,
+  free_label: Str,
+  edit tariff: Tariff,
+  children: view() = view() {},
+) {
   <Group title={title}>
     <Stepper
       name={free_label}
@@ -24,6 +29,7 @@ pub view TariffFields(title: Str, free_label: Str, edit tariff: Tariff) {
     <Line label="and every day after">
       <RateField name="{title}, last band: daily rate" rate={edit @tariff.last_rate}/>
     </Line>
+    children()
   </Group>
 }
 
