@@ -2,7 +2,7 @@
 import ./rules/calendar { Calendar, Place }
 import ./rules/plan { Plan }
 import ./rules/tariff { Tariff }
-import ./words { full_date, lateness, money }
+import ./words { full_date, lateness, money, percent }
 
 pub fn differences(from: Plan, to: Plan) -> List<Text> {
   var changes = List<Text>()
@@ -32,6 +32,7 @@ fn settings(plan: Plan) -> List<(Text, Text)> {
     ("Round trip", money(plan.trip_rate)),
     ("Free days at the terminal", "{plan.demurrage.free_days}"),
     ("Demurrage", bands(plan.demurrage)),
+    ("Share waived", percent(plan.waiver)),
     ("Free days outside", "{plan.detention.free_days}"),
     ("Detention", bands(plan.detention)),
   ]

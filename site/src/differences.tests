@@ -14,6 +14,7 @@ test "every setting that has changed is named" {
     yard_places: 1,
     yard_rate: 1,
     trip_rate: 2,
+    waiver: 33_33,
   }
 
   plan.demurrage.free_days = 7
@@ -33,6 +34,7 @@ test "every setting that has changed is named" {
     "Round trip $110.00 → $0.02",
     "Free days at the terminal 5 → 7",
     "Demurrage 3 × $120.00, 4 × $192.50, then $275.00 → 1 × $120.00, 4 × $192.50, then $275.00",
+    "Share waived 0% → 33.33%",
     "Free days outside 4 → 6",
     "Detention 3 × $75.00, 4 × $125.00, then $180.00 → 3 × $75.00, 4 × $125.00, then $200.00",
     "Terminal closed on Mondays",

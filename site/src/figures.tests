@@ -89,6 +89,9 @@ fn expect_totals(tab: BrowserTab, ledger: Ledger) {
   expect tab.texts(css("#reckoning .figure"))
     == [ledger.total(), owed.demurrage, owed.detention, owed.storage, owed.haulage].map(dollars)
   expect plate_totals(tab) == List.filled(3, dollars(ledger.total()))
+  credit = ledger.boxes.sum(box => box.waived)
+  expect text_of(tab, "#credit-note")
+    == if credit > 0 { "after a credit note of {dollars(credit)}" } else { "" }
 }
 
 fn expect_ribbons(tab: BrowserTab, plan: Plan, ledger: Ledger) {

@@ -17,6 +17,12 @@ pub view Notes() {
         "runs from discharge to collection. Five free days from a Friday end on the Tuesday, "
         "and a box that’s collected on the Wednesday pays for one day."
       </Note>
+      <Note title="A waiver">
+        "is one credit note for a share of the batch’s demurrage, to the nearest cent, with half a "
+        "cent in your favor. Demurrage is always shown after it, and nothing else is waived. "
+        "Each box gets its share rounded down, and spare cents go to those that lost most by that. "
+        "The bill so far is rounded each day, so like boxes, or like days, can differ by a cent."
+      </Note>
       <Note title="Detention">
         "runs from collection to empty return, with free days of its own. "
         "So the day of collection counts for both charges."

@@ -31,6 +31,9 @@ pub view Reckoning(bill: Bill, pinned: Bill?) {
           } else {
             <dd class="gloss">{gloss(charge)}</dd>
           }
+          if charge == :demurrage and bill.credit_note() > 0 {
+            <dd id="credit-note" class="gloss">"after a credit note of {money(bill.credit_note())}"</dd>
+          }
         </div>
       }
     </dl>

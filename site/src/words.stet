@@ -1,6 +1,7 @@
 // How sums, dates and delays are written.
 import ./rules/calendar { Day, date_of, weekday }
 import ./rules/tariff { Cents }
+import ./rules/waiver { Share }
 
 const months: List<Text> = [
   "Jan", "Feb", "Mar", "Apr", "May", "Jun", "Jul", "Aug", "Sep", "Oct", "Nov", "Dec",
@@ -14,6 +15,16 @@ pub fn money(cents: Cents) -> Text {
 
 pub fn signed_money(cents: Cents) -> Text {
   if cents < 0 { "−{money(-cents)}" } else { "+{money(cents)}" }
+}
+
+pub fn percent(share: Share) -> Text {
+  (whole, hundredths) = (share / 100, share % 100)
+  if hundredths == 0 { return "{whole}%" }
+  if hundredths % 10 == 0 {
+    "{whole}.{hundredths / 10}%"
+  } else {
+    "{whole}.{hundredths.zero_pad(2)}%"
+  }
 }
 
 pub fn month(day: Day) -> Text { months[date_of(day).month - 1] }
@@ -31,4 +42,5 @@ pub fn lateness(delay: Int) -> Text {
 expect lateness(0) == "on time" and lateness(1) == "1 day late"
 expect money(0) == "$0.00"
 expect money(1_234_05) == "$1,234.05"
+expect percent(100_00) == "100%" and percent(12_50) == "12.5%" and percent(5) == "0.05%"
 expect date(0) == "Thu 1 Jan"

@@ -130,6 +130,8 @@ fn running_totals(schedule: Schedule) -> List<Amounts> {
   running
 }
 
+pub fn Bill.credit_note(self) -> Cents { @boxes.sum(box => box.waived) }
+
 pub fn Bill.total(self) -> Cents {
   claim result == Charge.all.sum(charge => batch_owes(@schedule, charge, @schedule.last_day))
 
