@@ -18,6 +18,7 @@ pub view Reckoning(bill: Bill, pinned: Bill?) {
         <dd class="figure" aria-live="polite">{money(bill.total())}</dd>
       </div>
       for charge in Charge.all {
+        is_credited = charge == :demurrage and bill.credit_note() > 0
         <div class="part">
           <dt class="capitals">
             <svg width="12" height="12" aria-hidden="true">
@@ -28,11 +29,14 @@ pub view Reckoning(bill: Bill, pinned: Bill?) {
           <dd class="figure">{money(bill.owed.get(charge))}</dd>
           if pinned is some(other) and other.owed.get(charge) != bill.owed.get(charge) {
             <dd class="change">{signed_money(bill.owed.get(charge) - other.owed.get(charge))}</dd>
-          } else {
+          } else if not is_credited {
             <dd class="gloss">{gloss(charge)}</dd>
           }
-          if charge == :demurrage and bill.credit_note() > 0 {
-            <dd id="credit-note" class="gloss">"after a credit note of {money(bill.credit_note())}"</dd>
+          // It takes the gloss's line, so that the buttons below don't move away from a click.
+          if is_credited {
+            <dd id="credit-note" class="gloss">
+              "after a credit note of {money(bill.credit_note())}"
+            </dd>
           }
         </div>
       }

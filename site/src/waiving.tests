@@ -101,6 +101,17 @@ test "the share is saved, pinned and swapped with its plan" {
   expect tab.has_text(css("#comparison"), "Pinned at $3,749.00.")
 }
 
+test "the credit note doesn't move a button that's pressed with the share still in its field" {
+  set_time_limit(120s)
+  tab = open_tab("/")
+  tab.resize(1400, 1000)
+  tab.type("Share waived", "10")
+  tab.point_at("Pin this plan", 20.0, 4.0)
+  tab.pointer_down()
+  tab.pointer_up()
+  expect text_of(tab, "#comparison strong") == "Pinned at $4,743.50."
+}
+
 test "a plan and a pin that were saved before there were waivers open with nothing waived" {
   saved = `{"due":20885,"delay":4,"boxes":14,"trucks":2,"bookings":[[20893,6]],"trip_rate":11000,`
     + `"unloading":2,"yard_places":8,"yard_rate":2250,"demurrage":{"free_days":5,"first_days":3,`
