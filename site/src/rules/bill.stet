@@ -1,10 +1,10 @@
 // The figures that the plates show for one plan.
 import ./agreement { a_day_adds_to_the_batch, nothing_is_owed_before_discharge }
-import ./charges { Charge, for_batch, for_box, for_day }
-import ./owing { batch_owes, batch_runs_up }
+import ./charges { Charge, for_batch, for_box, for_day, terminal_days }
+import ./owing { batch_owes, batch_runs_up, box_runs_up, is_within_a_cent, nearest_cent }
 import ./plan { Plan, max_boxes }
-import ./schedule { Schedule }
-import ./tariff { Cents, max_rate }
+import ./schedule { Journey, Schedule }
+import ./tariff { Cents, leaving_sooner_never_costs_more, max_rate }
 import ./waiver { Share, credit_note, share_out }
 
 pub data Amounts {
@@ -53,21 +53,87 @@ pub fn owed_for(schedule: Schedule) -> Amounts {
   amounts(charge => for_batch(schedule, charge)).after_waiver(schedule.plan.waiver)
 }
 
+// No box can run up more before the calendar ends.
+pub type BoxCents = Int where 0 <= it <= 3_000_000_000_000
+
 // What one box pays. Its part of the credit note, `waived`, is already off its demurrage.
-pub data BoxBill { demurrage: Cents, detention: Cents, storage: Cents, waived: Cents }
+pub data BoxBill { demurrage: BoxCents, detention: BoxCents, storage: BoxCents, waived: BoxCents }
 
 pub fn BoxBill.total(self) -> Cents { @demurrage + @detention + @storage }
 
+spec fn is_billed_for(owed: BoxBill, plan: Plan, box: Journey) -> Bool {
+  demurrage = box_runs_up(plan, box, :demurrage, box.returned)
+  owed.demurrage == demurrage - owed.waived
+    and 0 <= owed.waived <= demurrage
+    and is_within_a_cent(owed.waived, demurrage, plan.waiver)
+    and owed.detention == box_runs_up(plan, box, :detention, box.returned)
+    and owed.storage == box_runs_up(plan, box, :storage, box.returned)
+}
+
+spec fn credit_due(schedule: Schedule) -> Int {
+  nearest_cent(batch_runs_up(schedule, :demurrage, schedule.last_day), schedule.plan.waiver)
+}
+
 fn box_bills(schedule: Schedule) -> List<BoxBill> {
+  claim result.size == schedule.journeys.size
+  claim every i, owed in result { is_billed_for(owed, schedule.plan, schedule.journeys[i]) }
+  claim result.sum(box => box.waived) == credit_due(schedule)
+  claim result.sum(box => box.demurrage) == batch_owes(schedule, :demurrage, schedule.last_day)
+  claim result.sum(box => box.total()) + batch_owes(schedule, :haulage, schedule.last_day)
+    == Charge.all.sum(charge => batch_owes(schedule, charge, schedule.last_day))
+  claim every later in 0..result.size {
+    every earlier in 0..later { result[earlier].demurrage <= result[later].demurrage }
+  }
+
   (plan, boxes) = (schedule.plan, schedule.journeys)
   demurrage = boxes.map(box => for_box(plan, box, :demurrage))
+  prove demurrage.sum() == batch_runs_up(schedule, :demurrage, schedule.last_day)
+  prove every charge: Charge {
+    charge == :haulage
+      or batch_runs_up(schedule, charge, schedule.last_day)
+        == boxes.sum(box => box_runs_up(plan, box, charge, box.returned))
+  }
+
+  prove every later in 0..boxes.size {
+    every earlier in 0..later { demurrage[earlier] <= demurrage[later] }
+  } by {
+    leaving_sooner_never_costs_more(
+      plan.demurrage,
+      terminal_days(boxes[earlier]),
+      terminal_days(boxes[later]),
+    )
+  }
+
   waived = share_out(demurrage, plan.waiver)
-  List.filled_by(boxes.size, i => BoxBill {
+  bills = List.filled_by(boxes.size, i => BoxBill {
     demurrage: demurrage[i] - waived[i],
     detention: for_box(plan, boxes[i], :detention),
     storage: for_box(plan, boxes[i], :storage),
     waived: waived[i],
   })
+
+  proof the_boxes_add_up(bills, waived, plan, boxes)
+  bills
+}
+
+proof fn the_boxes_add_up(bills: [BoxBill], waived: [Cents], plan: Plan, boxes: [Journey]) {
+  require bills.size == boxes.size and waived.size == boxes.size
+  require every i, owed in bills {
+    owed.waived == waived[i] and is_billed_for(owed, plan, boxes[i])
+  }
+
+  claim bills.sum(owed => owed.waived) == waived.sum()
+  claim bills.sum(owed => owed.demurrage)
+    == boxes.sum(box => box_runs_up(plan, box, :demurrage, box.returned)) - waived.sum()
+  claim bills.sum(owed => owed.total())
+    == bills.sum(owed => owed.demurrage)
+      + boxes.sum(box => box_runs_up(plan, box, :detention, box.returned))
+      + boxes.sum(box => box_runs_up(plan, box, :storage, box.returned))
+
+  last = boxes.size - 1
+  if last >= 0 {
+    the_boxes_add_up(bills[..last], waived[..last], plan, boxes[..last])
+  }
 }
 
 pub type Bill {
@@ -76,8 +142,18 @@ pub type Bill {
   pub readonly boxes: List<BoxBill>,    // One for each of the schedule's journeys.
   pub readonly running: List<Amounts>,  // What's owed by the end of each of the schedule's days.
 }
-  // The ribbons and the trucks add up to the bill, and the mounting bill ends at it.
+  // The ribbons and the trucks add up to the bill.
   claim @boxes.sum(box => box.total()) + @owed.haulage == @owed.total()
+  claim @boxes.sum(box => box.demurrage) == @owed.demurrage
+  // Each box pays its own charges, less its part of the credit note.
+  claim @boxes.size == @schedule.journeys.size
+  claim every i, owed in @boxes { is_billed_for(owed, @schedule.plan, @schedule.journeys[i]) }
+  claim @boxes.sum(box => box.waived) == credit_due(@schedule)
+  // Boxes leave in turn, and none pays more demurrage than one that stays as long or longer.
+  claim every later in 0..@boxes.size {
+    every earlier in 0..later { @boxes[earlier].demurrage <= @boxes[later].demurrage }
+  }
+  // The mounting bill ends at the bill.
   claim @running.last() == @owed
   claim @running.size == @schedule.last_day - @schedule.first_day + 1
   // Each day's figure is what's owed by the end of that day.
@@ -130,7 +206,12 @@ fn running_totals(schedule: Schedule) -> List<Amounts> {
   running
 }
 
-pub fn Bill.credit_note(self) -> Cents { @boxes.sum(box => box.waived) }
+pub fn Bill.credit_note(self) -> Cents {
+  claim result == credit_due(@schedule)
+  claim @owed.demurrage == batch_runs_up(@schedule, :demurrage, @schedule.last_day) - result
+
+  @boxes.sum(box => box.waived)
+}
 
 pub fn Bill.total(self) -> Cents {
   claim result == Charge.all.sum(charge => batch_owes(@schedule, charge, @schedule.last_day))

@@ -1,8 +1,8 @@
 // The proof that a truck that doesn't run makes no difference. So the search can take such trucks
-// off a booking, and an unused booking does nothing.
+// off a booking, and an unused booking does nothing. It holds whatever share either plan waives.
 import ./calendar { Day }
 import ./charges { Charge }
-import ./owing { batch_owes, trips_needed }
+import ./owing { batch_owes, batch_runs_up, trips_needed }
 import ./plan { Plan }
 import ./schedule { Journey, Schedule }
 
@@ -10,10 +10,14 @@ pub spec fn differ_only_in_trucks(one: Plan, other: Plan) -> Bool {
   identical(Plan { ..one, trucks: other.trucks, bookings: other.bookings }, other)
 }
 
+spec fn differ_only_in_trucks_and_waiver(one: Plan, other: Plan) -> Bool {
+  differ_only_in_trucks(Plan { ..one, waiver: other.waiver }, other)
+}
+
 // On each day of its order, `lean` has every truck that runs in `full`, and none that `full` lacks.
 // It may have any number on other days.
 pub spec fn lacks_only_idle_trucks(lean: Schedule, full: Schedule) -> Bool {
-  differ_only_in_trucks(lean.plan, full.plan)
+  differ_only_in_trucks_and_waiver(lean.plan, full.plan)
     and lean.journeys.size == full.journeys.size
     and every day: Day {
       if full.first_day <= day <= full.last_day and full.plan.calendar.allows(:hauling, day) {
@@ -27,7 +31,12 @@ pub proof fn idle_trucks_change_nothing(lean: Schedule, full: Schedule) {
   claim lean.journeys == full.journeys
   claim lean.first_day == full.first_day and lean.last_day == full.last_day
   claim every charge: Charge {
-    batch_owes(lean, charge, lean.last_day) == batch_owes(full, charge, full.last_day)
+    batch_runs_up(lean, charge, lean.last_day) == batch_runs_up(full, charge, full.last_day)
+  }
+
+  claim every charge: Charge {
+    lean.plan.waiver != full.plan.waiver
+      or batch_owes(lean, charge, lean.last_day) == batch_owes(full, charge, full.last_day)
   }
 
   the_first_boxes_go_alike(lean, full, full.journeys.size)

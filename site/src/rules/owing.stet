@@ -43,6 +43,11 @@ pub spec fn nearest_cent(sum: Int, share: Int) -> Int {
   sum * share / 10_000 + if sum * share % 10_000 >= 5_000 { 1 } else { 0 }
 }
 
+// Whether `part` is less than a cent from the exact share of a sum.
+pub spec fn is_within_a_cent(part: Int, sum: Int, share: Int) -> Bool {
+  (part - 1) * 10_000 < sum * share < (part + 1) * 10_000
+}
+
 pub spec fn batch_owes(schedule: Schedule, charge: Charge, last: Int) -> Int {
   run_up = batch_runs_up(schedule, charge, last)
   if charge == :demurrage { run_up - nearest_cent(run_up, schedule.plan.waiver) } else { run_up }
