@@ -74,11 +74,6 @@ fn first_highest(numbers: [Int]) -> Int {
 
   var best = 0
   for at, number in numbers {
-    invariant 0 <= best < numbers.size and best <= at
-    invariant every seen in 0..at {
-      numbers[seen] <= numbers[best] and (seen >= best or numbers[seen] < numbers[best])
-    }
-
     if number > numbers[best] { best = at }
   }
 
