@@ -38,7 +38,7 @@ Among the changes since the pin, a date that was booked, changed or cleared is n
 - **"Share waived"** is a percentage from 0 to 100, with up to two decimals. It's saved, pinned and swapped with its plan. The sample has 0, and so does a plan that was saved without one.
 - **The carrier writes one credit note for the batch:** that share of the batch's demurrage, to the nearest cent, with half a cent going to you. The page states it under the demurrage, unless it's nothing. Detention, the yard and haulage aren't waived, and no box moves differently.
 - **Demurrage is always shown after the waiver,** and the advice and the search go by that. A ribbon's sums give the contract's rates, and then the amount waived.
-- **The boxes share the credit note to the cent.** Each gets its own share, rounded down. The cents that are left go one each to the boxes that lost most by that, and in a tie to the earlier box. So two boxes with the same stay can differ by a cent.
+- **The boxes share the credit note to the cent.** Each gets its own share, rounded down. The cents that are left go one each to the boxes that lost most by that, and in a tie to the earlier box. So two boxes with the same stay can differ by a cent, and a slightly larger share can move a spare cent to another box.
 - **By the end of each day,** you owe the contract's demurrage so far, less the share of it, rounded as the credit note is. So two days with the same charges can differ by a cent too.
 
 ## How the days are counted
@@ -64,9 +64,11 @@ The rules are in site/src/rules, which has no vars or views. These are **proved*
 - **No box goes back before it's unloaded,** and every box gets a journey.
 - **Boxes go in turn, each as early as it can.** The ship waits only for a closed terminal. A box waits only on a day when a place that it needs is closed, or the trucks, the warehouse or the yard have no room for it.
 - **The sums are what's owed,** counted as above: for each box, for the batch, and by the end of each day of the mounting bill, in each of the four charges. owing.stet says what's owed, and shares no code with the sums.
+- **The batch's demurrage is the contract's sum less the credit note,** to the cent. The boxes' parts add up to that note, and each is less than a cent from the box's exact share. No box pays less than nothing, or more demurrage than a later box of its batch. Which boxes get the spare cents is only tested.
+- **A waiver moves no box** and changes no other charge, and a larger share never makes a plan cost more. With nothing waived, the batch, each box and each day pay just what the contract's rates come to.
 - **The three plates' figures agree to the cent.** The boxes and the haulage add up to the bill. The mounting bill never falls, and ends at that bill on the day that the last box is back. Each point of Plate III is the bill for that delay with your dates, and each row of Table I is the bill for that number of trucks without them, even though the page reuses those figures.
 - **The lost free days** are the terminal's free days on which either place is closed, so that no truck can collect.
-- A stay within its free days costs nothing, and a shorter stay never costs more under the same tariff.
+- At the contract's rates, a stay within its free days costs nothing, and a shorter stay never costs more under the same tariff.
 
 These are **proved for calls that return**, so it's only tested that they never panic:
 
@@ -81,9 +83,9 @@ These are **proved for calls that return**, so it's only tested that they never 
 The proofs stop where the page begins. These are **only tested**:
 
 - **That the page hands the rules the right plan.** Three `tested claim`s in app.stet are checked after each event of the page tests.
-- **That it shows their answers.** figures.tests reads back the three plates, the advice and the three tables for 24 plans, six of which have bookings, and compares them with a plain day-by-day model. That model, in rules/model.tests, calls none of the rules' functions, and also checks the rules' dates and money on generated plans.
+- **That it shows their answers.** figures.tests reads back the three plates, the advice and the three tables for 28 plans, eight of which have bookings and five a waiver, and compares them with a plain day-by-day model. That model, in rules/model.tests, calls none of the rules' functions, and also checks the rules' dates and money on generated plans.
 - **That the search ends, and finds good bookings.** It reaches the least that the sample can cost at four delays, and a second search changes nothing. Its speed was measured by hand: in Chromium, the slowest of 60 plans with 40 boxes took about half a second.
-- **The advice's words and savings, the copied order, Undo, and opening an older saved plan.** A browser's refusal to copy is only tested with a fake clipboard, outside the page.
+- **The advice's words and savings, the changes since the pin, the copied order, Undo, and opening an older saved plan.** A browser's refusal to copy is only tested with a fake clipboard, outside the page.
 - **That a pinned plan stays as it was.** All three plates are compared with the model after every setting has changed, after a reload and a swap, and while two tabs change their plans.
 - **That no open tab loses its plan,** while three of them take random turns to change, reload and close.
 - **That the keys reach every caption that a mouse can,** and that a scroll, a pinch or one of the browser's shortcuts leaves the plan alone.
