@@ -218,3 +218,10 @@ pub fn Bill.total(self) -> Cents {
 
   @owed.total()
 }
+
+pub proof fn a_box_pays_every_charge(bill: Bill) {
+  claim every i, box in bill.schedule.journeys {
+    bill.boxes[i].total() + bill.boxes[i].waived
+      == Charge.all.sum(charge => box_runs_up(bill.schedule.plan, box, charge, box.returned))
+  }
+}
