@@ -58,25 +58,26 @@ The sample tariff is invented. A batch has up to 40 boxes, a day up to 8 trucks 
 
 The rules are in site/src/rules, which has no vars or views. These are **proved** for every plan:
 
-- **Every plan gets a bill,** at each delay and with any booking, with no panic or endless search.
+- **Every plan gets a bill,** at each delay and with any booking. Working it out never panics or hangs.
 - **Nothing moves on a closed day.** Discharge needs the terminal open, unloading needs the warehouse, and a truck needs both. A place is closed on exactly the weekdays and dates that the plan lists, and closing or reopening one leaves the others as they were.
 - **Nothing moves beyond the day's capacity.** No day has more collections or returns than its own trucks, more unloadings than the warehouse manages, or more full boxes waiting overnight than the yard holds. A day's trucks are its booking, or else "Trucks", and booking or clearing one date leaves the others as they were.
 - **No box goes back before it's unloaded,** and every box gets a journey.
 - **Boxes go in turn, each as early as it can.** The ship waits only for a closed terminal. A box waits only on a day when a place that it needs is closed, or the trucks, the warehouse or the yard have no room for it.
-- **The sums are what's owed,** counted as above: for each box, for the batch, and by the end of each day of the mounting bill, in each of the four charges. owing.stet says what's owed, and shares no code with the sums.
+- **Each charge is what's owed,** counted as above: for each box, for the batch, and by the end of each day. The claims compare it with owing.stet, which counts it separately.
 - **The batch's demurrage is the contract's sum less the credit note,** to the cent. The boxes' parts add up to that note, and each is less than a cent from the box's exact share. No box pays less than nothing, or more demurrage than a later box of its batch. Which boxes get the spare cents is only tested.
 - **A waiver moves no box** and changes no other charge, and a larger share never makes a plan cost more. With nothing waived, the batch, each box and each day pay just what the contract's rates come to.
-- **The three plates' figures agree to the cent.** The boxes and the haulage add up to the bill. The mounting bill never falls, and ends at that bill on the day that the last box is back. Each point of Plate III is the bill for that delay with your dates, and each row of Table I is the bill for that number of trucks without them, even though the page reuses those figures.
+- **The three plates' figures agree to the cent.** The boxes and the haulage add up to the bill. The mounting bill never falls, and ends at that bill on the day that the last box is back. Each point of Plate III is the bill for that delay with your dates, and each row of Table I is the bill for that number of trucks without them.
 - **The lost free days** are the terminal's free days on which either place is closed, so that no truck can collect.
 - At the contract's rates, a stay within its free days costs nothing, and a shorter stay never costs more under the same tariff.
 
-These are **proved for calls that return**, so it's only tested that they never panic:
+The next rules are **proved whenever there's an answer**. That there always is one, with no panic, is only tested.
 
 - The order has just the days from discharge to the last return on which both places are open. Its rows take every box out once and back once, and their trips are the haulage billed.
-- The unused bookings are those that have no row. Whatever number such a date is given, every box moves as it did, at the same cost.
-- A search changes only the dates, and only if that costs less. It then books each row with the trucks that will run, and no other date. Changed or not, the plan then costs no more than any flat number, and no other number on any one date makes it cheaper. None of that relies on the quick sums in proposal.stet, which only suggest bookings.
-- The plan's total is the sum of the four charges owed, and the total that's compared for each number of trucks is the bill for booking them.
-- No number of trucks from 1 to 8 costs less than the one advised, and any smaller number costs more.
+- The unused bookings are those that have no row. At the delay in hand, such a date moves no box and costs nothing, whatever its number. At another delay it may be used.
+- A search changes only the dates, and only if that costs less at the delay in hand. Other delays can become dearer. It books each row with the trucks that will run, and no other date.
+- After any search, no flat number costs less at that delay, and nor does a change to any one date. Changing several dates together still might.
+- The plan's total is the sum of its four charges. The advice compares the totals that the plan would have with each flat number.
+- At the delay in hand, no flat number from 1 to 8 costs less than the one advised, and any smaller number costs more. Whether the advice is to keep your own booking instead is only tested.
 - "At worst" is the highest total at any delay, and "Cheapest on" counts the delays at which no other number of trucks costs less.
 - The steepest jump is the first of the largest rises, and there's none only if the bill never rises.
 
@@ -84,7 +85,8 @@ The proofs stop where the page begins. These are **only tested**:
 
 - **That the page hands the rules the right plan.** Three `tested claim`s in app.stet are checked after each event of the page tests.
 - **That it shows their answers.** figures.tests reads back the three plates, the advice and the three tables for 28 plans, eight of which have bookings and five a waiver, and compares them with a plain day-by-day model. That model, in rules/model.tests, calls none of the rules' functions, and also checks the rules' dates and money on generated plans.
-- **That the search ends, and finds good bookings.** It reaches the least that the sample can cost at four delays, and a second search changes nothing. Its speed was measured by hand: in Chromium, the slowest of 60 plans with 40 boxes took about half a second.
+- **The working in a ribbon's sums,** which says how many days fall at each rate.
+- **That the search ends, and finds good bookings.** With nothing waived, it reaches the least that the sample can cost at four delays. With 40% waived and the ship 4 days late, it misses a booking that's $51.00 cheaper. A second search changes nothing. The search's speed was measured by hand: in Chromium, the slowest of 60 plans with 40 boxes took about half a second.
 - **The advice's words and savings, the changes since the pin, the copied order, Undo, and opening an older saved plan.** A browser's refusal to copy is only tested with a fake clipboard, outside the page.
 - **That a pinned plan stays as it was.** All three plates are compared with the model after every setting has changed, after a reload and a swap, and while two tabs change their plans.
 - **That no open tab loses its plan,** while three of them take random turns to change, reload and close.
