@@ -36,3 +36,36 @@ README.md or the last closing note allows most of these, but each could hurt a u
 - **A click can be lost while a share is still being typed.** At 1100 × 900, type 40 in "Share waived" and click the middle of "Pin this plan". The share is taken, but nothing is pinned. The last closing note expected this only at a button's top edge.
 - **"Back to the sample" can't be undone after a reload.** Unless the plan was pinned, her tariff and dates are then gone.
 - **A saved plan or pin that can't be read is passed over without a word.** With a share of 100.01% in the saved plan and 9 trucks in the pin, both put there by hand, the page opens on the sample with no pin.
+
+## 8 January 2027, a second look, at 0572882
+
+The code is as it was for the review above, so its bugs stand. I looked where it didn't, in the release build in Chromium, with a mouse, keys and an emulated touch screen. I tried scrolls and pinches, closing and reopening dates, which control is under the finger after a press, a date typed key by key, the wheel over a field, ten languages, Back after another tab has changed the pin, blocked storage, printing, and an order of 181 rows.
+
+I also compared the drawings and the words with a model of my own, on 120 plans in two far-apart time zones, most with a pin. That covered each ribbon's bands and sums, the shading and the dates, every day's caption on Plate II, the pinned lines, the lost free days, the steepest jump, "At worst", "Cheapest on", the advice, the unused dates, the copied order and the dates among the changes since the pin. **All of them agreed.**
+
+### Bugs, worst first
+
+1. **A pinch or a scroll on Plate III ends Undo, and replaces the plan that another tab saved.**
+   - Input: on a touch screen at 390 × 844, open the sample. Book 5 trucks on Mon 15 Mar and 1 on Wed 17 Mar, which costs $4,370.00, and tap "Clear all dates". Then spread two fingers sideways in the middle of Plate III, to zoom in. Or scroll from there, with a finger that slips 2 pixels sideways before it goes up.
+   - Right: Undo is still offered, and brings back $4,370.00. README.md says that it lasts until the next change, and that a scroll or a pinch leaves the plan alone.
+   - Seen: the ship is still 4 days late, and the plan still costs $5,075.00, but Undo has gone, and her dates with it. It's the same after a search. A dead straight scroll is safe, and so is Plate II.
+   - With two tabs: open the sample in both. In the second, set "A truck's round trip" to 333, and close it. The first offers "Use that plan instead". Scroll the first as above. The offer goes, and a new tab opens with $110.00, so the only copy of that plan is lost.
+   - An entry that's turned down can end Undo too. After a search, type 04/05/27 in "Ship due", and press Enter. The date goes back to 8 March, and Undo has gone.
+
+2. **On some phones, repeated taps on "+" book trucks on another date.**
+   - Input: at 360 × 740, open the sample. Tap "+" on Tue 16 Mar four times, 0.7 seconds apart, on one spot 5 pixels below its middle. The button is 38 pixels high.
+   - Right: 6 trucks on Tue 16 Mar, no other date, and $3,925.00, as at 390 × 844.
+   - Seen: 3 trucks on Tue 16 Mar and 5 on Wed 17 Mar, for $4,217.50. The first tap moves the rows up by 19 pixels.
+   - At 430 × 932 they move down by 21. Tapping 5 pixels above the middle gives 3 trucks on Tue 16 Mar and 5 on Mon 15 Mar, for $3,992.50.
+   - This isn't the last review's third bug, where the buttons move sideways and clicks are only lost.
+
+3. **A second press on "Close" reopens a different date.**
+   - Input: open the sample, and make the ship 17 days late, which costs $9,675.00. Under "Warehouse closed on", type 16 March 2027. Press "Close", and press the same spot again 0.6 seconds later. The total doesn't move at the first press, so she may well think that it missed.
+   - Right: the warehouse is closed on 16, 26 and 29 March, and the plan still costs $9,675.00.
+   - Seen: "Reopen" for Mon 29 Mar has taken the place of "Close". Easter Monday is reopened, with no message and no Undo, and the plan costs $6,715.00. It happens with a mouse at 1280 × 800, and with a finger at 390 × 844. A quick double click is safe.
+
+### For the owner to decide
+
+- **"Use that plan instead" can't be undone.** Set a round trip to 333 in one tab, change "Trucks" in another, and press it in the first. The first tab's plan is then saved nowhere. "Back to the sample", a search and "Clear all dates" each offer an Undo.
+- **On paper, the closed weekdays read backward.** Printed without backgrounds, "Warehouse closed on" has Mon to Fri in black, and Sat and Sun in faint gray. Nothing promises printing, though the page has a layout for it.
+- **"Swap the two" moves as it's pressed,** so pressing the same spot doesn't swap back. Pin the sample, set "Trucks" to 3, and swap. I saw it at seven sizes from 360 to 1100 pixels wide, and not from 1280 up. The spot never had another button on it.
