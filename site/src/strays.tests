@@ -1,7 +1,10 @@
 // A scroll, a pinch or an entry that's turned down is no change, and so loses nothing.
+import json
+import random
 import test_tabs { BrowserTab, css, open_tab }
 import ./pressing { open_screen }
 import ./reading { enter, total_of }
+import ./rules/plan { Plan, sample }
 
 with test_tabs
 
@@ -72,4 +75,82 @@ test "a date that's turned down leaves Undo" {
   expect tab.is_visible("Undo")
   tab.click("Undo")
   expect total_of(tab) == "$5,075.00" and tab.count(css("#order .own, #unused li")) == 0
+}
+
+// A page with all that there is to lose: a pin, an Undo, and a plan that another tab has saved.
+fn open_with_much_to_lose() -> BrowserTab {
+  tab = open_screen(390, 844).tab
+  tab.tap("Pin this plan")
+  tab.tap("Find a cheaper booking")
+  tab.store(:local, "plan", json.encode(Plan { ..sample, trip_rate: 333_00 }))
+  expect tab.is_visible("Undo") and tab.is_visible("Use that plan instead")
+  tab
+}
+
+fn what_she_has(tab: BrowserTab) -> (Text, Bool, List<Text?>) {
+  saved = [tab.stored(:local, "plan"), tab.stored(:local, "pinned"), tab.stored(:tab, "tab-plan")]
+  (total_of(tab), tab.is_visible("Undo"), saved.list())
+}
+
+test "no gesture loses anything, unless it's one finger that's lifted on another day" {
+  set_time_limit(120s)
+  var rng = random.new(each(0..2))
+  tab = open_with_much_to_lose()
+  before = what_she_has(tab)
+  width = tab.bounding_box(plot).width
+  own_day = width * 4.5 / 29.0
+  for ending in [0, 1, 2, 3, 4, 0, 1, 2, 3, 4] {
+    x = 20.0 + rng.float() * (width - 40.0)
+    slip = [-30.0, -2.0, 0.0, 2.0, 9.0, 30.0][rng.below(6)]
+    tab.finger_down(plot, x, 100.0)
+    match ending {
+      // It scrolls. A longer slip than this would make it a drag.
+      0 => {
+        tab.finger_move(plot, x + slip.clamp(-9.0, 9.0), 100.0)
+        tab.finger_move(plot, x, 20.0)
+      }
+      // It's interrupted.
+      1 => tab.finger_move(plot, x + slip, 100.0)
+      // It's dragged away, and back to the day in hand.
+      2 => {
+        for to in [0.0, width - 1.0, own_day] { tab.finger_move(plot, to, 100.0) }
+      }
+      // A second finger joins it, on the plate or beside it, and the browser may or may not zoom.
+      else => {
+        other = if ending == 3 { plot } else { css("#delays .caption") }
+        tab.finger_move(plot, x + slip, 100.0)
+        tab.finger_down(other, 150.0, 10.0, finger: 2)
+        tab.finger_move(other, 150.0 + F64(rng.below(2)) * 90.0, 10.0, finger: 2)
+        tab.finger_up(finger: 2)
+      }
+    }
+
+    if ending == 1 { tab.cancel_touch() } else { tab.finger_up() }
+    expect (ending, slip, what_she_has(tab)) == (ending, slip, before)
+  }
+}
+
+test "no entry that's turned down loses anything, whatever it passes through" {
+  set_time_limit(120s)
+  tab = open_with_much_to_lose()
+  before = what_she_has(tab)
+
+  // There's one field of each kind, and each entry is good until its last keys.
+  entries: List<(Text, Text)> = [
+    ("Days the ship is late", "177"),
+    ("Trucks on Mon 15 Mar", "33"),
+    ("Detention, first band: days", "1000"),
+    ("A truck’s round trip", "12.345"),
+    ("Share waived", "400"),
+    ("Ship due", "040527"),
+    ("Ship due", "0431"),
+    ("Ship due", "12012100"),
+  ]
+  ending = each("enter", "tab")
+  for (field, text) in entries {
+    if field == "Ship due" { key_in_date(tab, text) } else { tab.type(field, text) }
+    tab.press(ending)
+    tab.focus("Containers")
+    expect (field, text, what_she_has(tab)) == (field, text, before)
+  }
 }
