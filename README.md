@@ -23,6 +23,11 @@ One plan and one pin are kept, so a second pin replaces the first. Plates I and 
 
 Among the changes since the pin, a date that was booked, changed or cleared is named only if the two plans give it different numbers of trucks, whether by a booking or by "Trucks". Both numbers are shown. The other such dates are just counted.
 
+## What counts as a change
+
+- **A drag on Plate III, or a date in "Ship due", is shown at once,** but only changes the plan when you let go on another day, or end the typing on a whole date. Enter ends the typing, and so does leaving the field or the page.
+- **A scroll, a pinch or an entry that's turned down is no change.** It leaves Undo, the pin and every saved plan as they were.
+
 ## Booking trucks by the date
 
 - **Any date can have its own number of trucks,** from 0 to 8, which limits both its collections and its returns. Other dates use "Trucks", and changing that keeps your dates, even one that has the same number. With 0 trucks, unloading and charges go on, and the day is neither closed nor a lost free day.

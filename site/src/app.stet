@@ -13,9 +13,10 @@ import ./plates/ribbons { Ribbons }
 import ./plates/scale { Columns, Timeline }
 import ./reckoning { Reckoning, RunningTotal }
 import ./rules/bill { Bill }
+import ./rules/calendar { PlanDay }
 import ./rules/fleets { by_trucks, in_use, on_time, terms_of }
 import ./rules/outlook { by_delay }
-import ./rules/plan { Plan, Trucks, sample }
+import ./rules/plan { Delay, Plan, Trucks, sample }
 import ./rules/search { cost, search }
 import ./tables/order { Order }
 import ./tables/timetable { Timetable }
@@ -38,21 +39,27 @@ task save_plan {
   @tab_plan.set(@plan)
 }
 
-live bill = Bill(@plan)
+// A drag and a date that's being typed pass through values that she may not keep. Those are shown,
+// but stay out of the plan, since any change to that is saved and ends Undo.
+var tried_delay: Delay? = none
+var tried_due: PlanDay? = none
+live shown = Plan { ..@plan, delay: @tried_delay else @plan.delay, due: @tried_due else @plan.due }
 
-live terms = terms_of(@plan)
+live bill = Bill(@shown)
+
+live terms = terms_of(@shown)
 live fleets = by_trucks(@terms)
-live plan_on_time = on_time(@plan)
+live plan_on_time = on_time(@shown)
 live outcomes = in_use(@fleets, @plan_on_time)
 
 live pinned_bill = @pinned.map(other => Bill(other))
 live pinned_outcomes = @pinned.map(other => by_delay(other)) else []
 
 // No proof says that the rules are handed the right plan, so page tests check it after each event.
-tested claim @bill.schedule.plan == @plan and @outcomes[@plan.delay].owed == @bill.owed
+tested claim @bill.schedule.plan == @shown and @outcomes[@shown.delay].owed == @bill.owed
 
-tested claim Plan { ..@terms, delay: @plan.delay, trucks: @plan.trucks, bookings: @plan.bookings }
-  == @plan
+tested claim Plan { ..@terms, delay: @shown.delay, trucks: @plan.trucks, bookings: @plan.bookings }
+  == @shown
 
 tested claim if @pinned_bill is some(other) {
   @pinned == other.schedule.plan and @pinned_outcomes[other.schedule.plan.delay].owed == other.owed
@@ -116,10 +123,10 @@ view Page() {
     <Inks/>
     <div class="margin">
       <Masthead boxes={@plan.boxes}/>
-      <Suppositions plan={edit @plan}/>
+      <Suppositions plan={edit @plan} shown={@shown}/>
       <div class="particulars">
         <RunningTotal bill={@bill}/>
-        <Particulars plan={edit @plan}/>
+        <Particulars plan={edit @plan} shown={@shown} tried_due={edit @tried_due}/>
       </div>
     </div>
     <main>
@@ -153,15 +160,16 @@ view Page() {
         />
         <Mounting bill={@bill} pinned={@pinned_bill} timeline={@timeline}/>
         <Delays
-          plan={@plan}
+          plan={@shown}
           outcomes={@outcomes}
           pinned={@pinned_outcomes}
+          on.try_out={@tried_delay = value}
           on.pick={@plan.delay = value}
         />
       </div>
       <div class="appendix">
         <Order bill={@bill} plan={edit @plan} on.clear={book_flat(@plan.trucks)}/>
-        <TruckTable plan={@plan} fleets={@fleets} on.book={book_flat(value)}/>
+        <TruckTable plan={@shown} fleets={@fleets} on.book={book_flat(value)}/>
         <Timetable bill={@bill}/>
         <Notes/>
       </div>

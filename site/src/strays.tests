@@ -154,3 +154,26 @@ test "no entry that's turned down loses anything, whatever it passes through" {
     expect (field, text, what_she_has(tab)) == (field, text, before)
   }
 }
+
+test "a drag to another day, or a date that's accepted, is still a change" {
+  set_time_limit(120s)
+  tab = open_with_much_to_lose()
+  if each("drag", "date") == "drag" {
+    tab.finger_down(plot, 40.0, 100.0)
+    tab.finger_move(plot, 200.0, 100.0)
+    tab.finger_up()
+  } else {
+    key_in_date(tab, "04052027")
+    tab.press("enter")
+  }
+
+  expect total_of(tab) != "$3,925.00" and not tab.is_visible("Undo")
+  expect total_of(open_tab("/")) == total_of(tab)
+}
+
+test "a date that's still in its field is saved as she leaves the page" {
+  tab = open_tab("/")
+  tab.type("Ship due", "2027-05-03")
+  if each("reload", "hide") == "reload" { tab.reload() } else { tab.hide() }
+  expect open_tab("/").value("Ship due") == "2027-05-03"
+}

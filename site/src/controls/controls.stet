@@ -1,15 +1,16 @@
 // The controls for a plan, with those that are tried most often first.
+import ../rules/calendar { PlanDay }
 import ../rules/plan { Plan, max_boxes, max_delay, max_trucks, max_unloading, sample }
 import ../words { date }
 import ./closed_days { ClosedDayFields }
 import ./fields { DateField, Group, Line, RateField, ShareField, Stepper }
 import ./tariff_fields { TariffFields }
 
-pub view Suppositions(edit plan: Plan) {
+pub view Suppositions(edit plan: Plan, shown: Plan) {
   <Group id="suppositions" title="Suppose">
     <Stepper
       name="Days the ship is late"
-      count={@plan.delay}
+      count={shown.delay}
       low={0}
       high={max_delay}
       on.change={@plan.delay = value}
@@ -38,7 +39,7 @@ pub view Suppositions(edit plan: Plan) {
   </Group>
 }
 
-pub view Particulars(edit plan: Plan) {
+pub view Particulars(edit plan: Plan, shown: Plan, edit tried_due: PlanDay?) {
   <Group title="The shipment">
     <Stepper
       name="Containers"
@@ -47,8 +48,10 @@ pub view Particulars(edit plan: Plan) {
       high={max_boxes}
       on.change={@plan.boxes = value}
     />
-    <Line label="Ship due"><DateField name="Ship due" day={edit @plan.due}/></Line>
-    <small id="arrival">{arrival_note(@plan)}</small>
+    <Line label="Ship due">
+      <DateField name="Ship due" day={edit @plan.due} tried={edit @tried_due}/>
+    </Line>
+    <small id="arrival">{arrival_note(shown)}</small>
   </Group>
   <TariffFields
     title="Demurrage"
@@ -68,14 +71,14 @@ pub view Particulars(edit plan: Plan) {
   </Group>
   <ClosedDayFields place={:warehouse} calendar={edit @plan.calendar}/>
   <ClosedDayFields place={:terminal} calendar={edit @plan.calendar}/>
-  <StartOver plan={edit @plan}/>
+  <StartOver plan={edit @plan} shown={shown}/>
 }
 
-view StartOver(edit plan: Plan) {
+view StartOver(edit plan: Plan, shown: Plan) {
   var replaced: Plan? = none
 
   <div class="row">
-    <button disabled={@plan == sample} on.click={@replaced = replace(edit @plan, sample)}>
+    <button disabled={shown == sample} on.click={@replaced = replace(edit @plan, sample)}>
       "Back to the sample"
     </button>
     if @plan == sample and @replaced is not none {

@@ -116,24 +116,35 @@ view Help(name: Str, text: Str) {
   </Notices>
 }
 
-// A date passes through other days, and years such as 0002, as it's typed. The plan follows the
-// real ones at once, and goes back to where it began if the typing ends on no date.
-pub view DateField(name: Str, edit day: PlanDay) {
+// A date passes through other days, and years such as 0002, as it's typed. The real ones are tried
+// at once, but the day only changes if the typing ends on one.
+pub view DateField(name: Str, edit day: PlanDay, edit tried: PlanDay?) {
   var typed = some(date_of(@day))
-  var accepted = @day
   live entered = plan_day(@typed)
 
   task follow_the_plan {
     restart on @day
 
+    show_the_day()
+  }
+
+  // Leaving the page ends the typing too, and needn't blur the field.
+  task settle_on_leaving {
+    run while @tried is not none
+
+    await Window.wait_for(["pagehide", "visibilitychange"])
+    settle()
+  }
+
+  fn show_the_day() {
     @typed = date_of(@day)
+    @tried = none
   }
 
   fn settle() {
     if @entered is none { toasts.show(date_help, kind: :warning) }
-    @accepted = @entered else @accepted
-    @day = @accepted
-    @typed = date_of(@day)
+    @day = @entered else @day
+    show_the_day()
   }
 
   <input
@@ -141,8 +152,7 @@ pub view DateField(name: Str, edit day: PlanDay) {
     aria-label={name}
     max="2099-12-31"
     value={edit @typed}
-    on.focus={@accepted = @day}
-    on.input={if @entered is some(entered) { @day = entered }}
+    on.input={if @entered is some(entered) { @tried = entered }}
     on.keydown.enter={settle()}
     on.blur={settle()}
   />

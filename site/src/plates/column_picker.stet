@@ -1,38 +1,56 @@
 // Lets a column of a drawing be chosen by a press, a drag or the arrow keys.
+import page
 import ./plate { is_shortcut }
 
-pub view ColumnPicker(count: Int, chosen: Int, on.pick: Int, children: view(), ...div) {
-  // While a press lasts, this is the column that was chosen before it.
-  var before_press: Int? = none
-  live is_held = @before_press is not none
+// A press only tries columns until it's let go, since the browser doesn't say that a touch is a
+// scroll or a pinch until it has moved. Once the press is over, the column that's tried is none.
+pub view ColumnPicker(
+  count: Int,
+  chosen: Int,
+  on.try_out: Int?,
+  on.pick: Int,
+  children: view(),
+  ...div,
+) {
+  var id = page.uuid()
+  var is_held = false
+
+  // A second finger makes it a pinch, even if that one lands beside the drawing.
+  task notice_a_second_finger {
+    run while @is_held
+
+    await Window.wait_for_press_outside("#picker-{@id}")
+    let_go()
+  }
 
   fn pick(column: Int) { on.pick(column.clamp(0, count - 1)) }
 
-  fn pick_under(pointer: PointerEvent) {
-    pick((F64(count) * pointer.x / max(pointer.width, 1.0)).floor().to_int_clamped(0, count))
+  fn column_under(pointer: PointerEvent) -> Int {
+    (F64(count) * pointer.x / max(pointer.width, 1.0)).floor().to_int_clamped(0, count - 1)
   }
 
   fn press(pointer: PointerEvent) {
     if pointer.button != 0 { return }
-    if not @is_held { @before_press = chosen }
+    if @is_held and pointer.touch { return let_go() }
+    @is_held = true
 
-    // A finger may only be starting to scroll the page, so it picks as it's lifted.
-    if not pointer.touch { pick_under(pointer) }
+    // A finger may only be starting to scroll the page.
+    if not pointer.touch { on.try_out(column_under(pointer)) }
   }
 
   fn drag(pointer: PointerEvent) {
     is_scrolling = pointer.touch and pointer.dy.abs() >= pointer.dx.abs()
-    if @is_held and not is_scrolling { pick_under(pointer) }
+    if @is_held and not is_scrolling { on.try_out(column_under(pointer)) }
   }
 
   fn lift(pointer: PointerEvent) {
-    if @is_held and pointer.touch { pick_under(pointer) }
-    @before_press = none
+    if @is_held { on.pick(column_under(pointer)) }
+    let_go()
   }
 
-  // The browser only says that a touch is a scroll or a pinch once it has moved, and so has picked.
-  fn cancel() {
-    if @before_press.take() is some(before) and before != chosen { pick(before) }
+  fn let_go() {
+    @is_held = false
+    on.try_out(none)
   }
 
   fn step(key: KeyEvent) {
@@ -49,6 +67,7 @@ pub view ColumnPicker(count: Int, chosen: Int, on.pick: Int, children: view(), .
   }
 
   <div
+    id="picker-{@id}"
     class="picker"
     role="slider"
     tabindex="0"
@@ -58,7 +77,7 @@ pub view ColumnPicker(count: Int, chosen: Int, on.pick: Int, children: view(), .
     on.pointerdown={press(event)}
     on.pointermove={drag(event)}
     on.pointerup={lift(event)}
-    on.pointercancel={cancel()}
+    on.pointercancel={let_go()}
     on.keydown={step(event)}
     ...
   >

@@ -10,7 +10,13 @@ import ./scale { Columns }
 
 const columns = Columns { count: max_delay + 1 }
 
-pub view Delays(plan: Plan, outcomes: [Outcome], pinned: [Outcome], on.pick: Int) {
+pub view Delays(
+  plan: Plan,
+  outcomes: [Outcome],
+  pinned: [Outcome],
+  on.try_out: Int?,
+  on.pick: Int,
+) {
   chosen = outcomes[plan.delay]
   jump = steepest_jump(outcomes)
   scale = MoneyScale((totals(outcomes) + totals(pinned)).max() else 0)
@@ -21,6 +27,7 @@ pub view Delays(plan: Plan, outcomes: [Outcome], pinned: [Outcome], on.pick: Int
       aria-valuetext="{lateness(plan.delay)}, {money(chosen.owed.total())}"
       count={columns.count}
       chosen={plan.delay}
+      on.try_out={on.try_out(value)}
       on.pick={on.pick(value)}
     >
       <svg class="drawing" height={plot_bottom + 46} aria-hidden="true">

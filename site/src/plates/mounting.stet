@@ -10,6 +10,8 @@ import ./scale { Timeline }
 
 pub view Mounting(bill: Bill, pinned: Bill?, timeline: Timeline) {
   var touched: Int? = none
+  var tried: Int? = none
+  live chosen = if @tried is none { @touched } else { @tried }
 
   // A day that was touched in one plan would be another date in the next.
   task forget_the_day {
@@ -20,7 +22,7 @@ pub view Mounting(bill: Bill, pinned: Bill?, timeline: Timeline) {
 
   columns = timeline.columns
   last = bill.running.size - 1
-  column = min(@touched else last, last)
+  column = min(@chosen else last, last)
   pinned_totals = pinned?.running.map(owed => owed.total()) else []
   scale = MoneyScale(max(bill.total(), pinned_totals.last() else 0))
 
@@ -30,6 +32,7 @@ pub view Mounting(bill: Bill, pinned: Bill?, timeline: Timeline) {
       aria-valuetext={day_account(bill, column)}
       count={columns.count}
       chosen={column}
+      on.try_out={@tried = value}
       on.pick={@touched = value}
     >
       <svg class="drawing" height={plot_bottom + 44} aria-hidden="true">
@@ -63,7 +66,7 @@ pub view Mounting(bill: Bill, pinned: Bill?, timeline: Timeline) {
       </Key>
     }
     <p class="caption">
-      {if @touched is none { summary(bill) } else { day_account(bill, column) }}
+      {if @chosen is none { summary(bill) } else { day_account(bill, column) }}
     </p>
   </Plate>
 }
