@@ -1,0 +1,88 @@
+// Whatever a press changes, no other control comes to be where the button was.
+import json
+import random
+import test_tabs { BoundingBox, css, wait }
+import ./pressing { Screen, open_screen }
+import ./rules/calendar { date_of }
+import ./rules/plan { Plan }
+import ./rules/trials { random_waived_plan }
+import ./words { full_date }
+
+with test_tabs
+
+const widths = [360, 390, 430, 600, 768, 900, 1100, 1280, 1500, 1920]
+
+// A window of about this width and any height, with any plan, and perhaps a pin.
+fn open_any(width: Int, edit rng: random.Rng) -> Screen {
+  screen = open_screen(min(width + rng.below(30), 1920), 600 + rng.below(900))
+  plan = random_waived_plan(rng.below(1000))
+  pinned = [none, some(plan), some(random_waived_plan(rng.below(1000)))][rng.below(3)]
+  screen.tab.store(:tab, "tab-plan", json.encode(plan))
+  screen.tab.store(:local, "pinned", json.encode(pinned))
+
+  // The notice of another tab's plan is there until the first change.
+  if rng.below(2) == 0 {
+    screen.tab.store(:local, "plan", json.encode(Plan { ..plan, due: 11_000 }))
+  }
+
+  screen.tab.reload()
+  screen
+}
+
+// Presses a button at any height in the window, and gives where it was.
+fn press_anywhere(screen: Screen, button: Str, edit rng: random.Rng) -> BoundingBox {
+  tab = screen.tab
+  tab.scroll_by(button, 0.0, F64(rng.below(1200) - 600))
+  tab.hover(button)
+  box = tab.bounding_box(button)
+  if screen.is_touch { tab.tap(button) } else { tab.click(button) }
+  wait(600ms)
+  box
+}
+
+fn expect_no_other_control(screen: Screen, button: Str, was: BoundingBox) {
+  tab = screen.tab
+  inside = BoundingBox {
+    x: was.x + 1.0,
+    y: was.y + 1.0,
+    width: was.width - 2.0,
+    height: was.height - 2.0,
+  }
+
+  own = if tab.count(button) == 1 and tab.is_visible(button) {
+    some(tab.bounding_box(button))
+  } else {
+    none
+  }
+
+  others = tab.bounding_boxes(css("button, input, a, #delays .picker, .toast"))
+    .filter(box => box != own and box.overlaps(inside))
+  expect (button, others) == (button, [])
+}
+
+fn expect_a_safe_press(screen: Screen, button: Str, edit rng: random.Rng) {
+  expect_no_other_control(screen, button, press_anywhere(screen, button, edit rng))
+}
+
+test "closing or reopening a date puts no other control in the button's place" {
+  set_time_limit(120s)
+  width = widths[each(0..widths.size)]
+  var rng = random.new(width)
+  screen = open_any(width, edit rng)
+  tab = screen.tab
+  for place in ["warehouse", "terminal"] {
+    // With nothing typed, Close answers with a toast.
+    close = "Close the {place} on this date"
+    expect_a_safe_press(screen, close, edit rng)
+    wait(10s)
+
+    // Closing the terminal on the day of arrival changes the words above too.
+    arrival = json.decode<Plan>(tab.stored(:tab, "tab-plan") else "").arrival()
+    tab.type("Another date when the {place} is closed", "{date_of(arrival)}")
+    expect_a_safe_press(screen, close, edit rng)
+    dates = tab.texts(css("[data-place={place}] .holiday"))
+    for date in Set.of([full_date(arrival), dates[0], dates[dates.size - 1]]) {
+      expect_a_safe_press(screen, "Reopen the {place} on {date}", edit rng)
+    }
+  }
+}
