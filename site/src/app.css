@@ -13,6 +13,7 @@
   height: 100dvh;
   padding: 0.8rem 1rem 2rem;
   overflow-y: auto;
+  scrollbar-gutter: stable;
   scrollbar-width: thin;
   scrollbar-color: var(--rule) transparent;
   border-right: 3px double var(--ink);

@@ -18,6 +18,7 @@ import ./rules/fleets { by_trucks, in_use, on_time, terms_of }
 import ./rules/outlook { by_delay }
 import ./rules/plan { Delay, Plan, Trucks, sample }
 import ./rules/search { cost, search }
+import ./steady { SteadyButtons }
 import ./tables/order { Order }
 import ./tables/timetable { Timetable }
 import ./tables/trucks { TruckTable }
@@ -175,5 +176,6 @@ view Page() {
       </div>
     </main>
     <toasts.ToastList/>
+    <SteadyButtons/>
   </div>
 }

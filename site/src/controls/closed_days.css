@@ -3,4 +3,6 @@
 .week button[aria-pressed="true"] { background: var(--ink); color: var(--plate); }
 
 .action { width: 4.6rem; padding: 0; }
+s, em { color: var(--faded-ink); }
+em { height: var(--field-height); line-height: var(--field-height); text-align: center; }
 form { flex-direction: row; }

@@ -1,12 +1,21 @@
 // The weekdays and the dates on which one place is closed.
 import time
 import widgets/toasts
-import ../rules/calendar { Calendar, Closures, Place, Weekday }
+import ../rules/calendar { Calendar, Closures, Place, PlanDay, Weekday }
 import ../words { full_date }
 import ./fields { Group, date_help, plan_day }
 
 pub view ClosedDayFields(place: Place, edit calendar: Calendar) {
   live closures = @calendar.closures(place)
+
+  // The date that was reopened last keeps its line, or the next would slide under a second press.
+  var reopened: List<PlanDay> = []
+  live listed = Set.of((@closures.dates + @reopened).sorted())
+
+  fn reopen(day: PlanDay) {
+    @reopened = [day]
+    change_to(@closures.without_date(day))
+  }
 
   fn change_to(wanted: Closures) {
     if @calendar.with_closures(place, wanted) is some(changed) {
@@ -28,17 +37,23 @@ pub view ClosedDayFields(place: Place, edit calendar: Calendar) {
         </button>
       }
     </div>
-    for day in Set.of(@closures.dates) {
-      <div class="line">
-        <span class="holiday">{full_date(day)}</span>
-        <span class="leader"></span>
-        <button
-          class="action"
-          aria-label="Reopen the {place.name} on {full_date(day)}"
-          on.click={change_to(@closures.without_date(day))}
-        >
-          "Reopen"
-        </button>
+    for day in @listed {
+      <div class="line" tabindex="-1">
+        if @closures.dates.has(day) {
+          <span class="holiday">{full_date(day)}</span>
+          <span class="leader"></span>
+          <button
+            class="action"
+            aria-label="Reopen the {place.name} on {full_date(day)}"
+            on.click={reopen(day)}
+          >
+            "Reopen"
+          </button>
+        } else {
+          <s>{full_date(day)}</s>
+          <span class="leader"></span>
+          <em class="action">"reopened"</em>
+        }
       </div>
     }
     <NewDate place={place} on.add={change_to(@closures.with_date(value))}/>
@@ -47,8 +62,11 @@ pub view ClosedDayFields(place: Place, edit calendar: Calendar) {
 
 view NewDate(place: Place, on.add: Int) {
   var typed: time.Date? = none
+  var is_added = false
 
   fn add() {
+    // A second press finds the field empty, and asking for a date would read as a refusal.
+    if @is_added and @typed is none { return }
     day = plan_day(@typed) else {
       toasts.show(date_help, kind: :warning)
       return
@@ -56,6 +74,7 @@ view NewDate(place: Place, on.add: Int) {
 
     on.add(day)
     @typed = none
+    @is_added = true
   }
 
   <form class="line" on.submit={add()}>
@@ -63,6 +82,7 @@ view NewDate(place: Place, on.add: Int) {
       type="date"
       aria-label="Another date when the {place.name} is closed"
       value={edit @typed}
+      on.focus={@is_added = false}
     />
     <span class="leader"></span>
     <button class="action" aria-label="Close the {place.name} on this date">"Close"</button>

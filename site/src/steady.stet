@@ -1,0 +1,94 @@
+// Keeps the button that was pressed last in its place on the screen, and uncovered, so that the
+// rest of that press and any more on the same spot land on nothing else. A change can alter the
+// height of almost anything above it, and the browser only makes up for what's out of sight.
+//
+// This holds a button up and down. The styles have to keep it from moving sideways.
+import browser
+
+// The button may go once it's pressed, so it's the element around it that's held.
+data Held { row: Element, top: F64, button: DOMRect }
+
+var held: Held? = none
+
+// It draws nothing.
+pub view SteadyButtons() {
+  task listen {
+    await next_draw()
+    document.on_pointerdown(event => hold(event), capture: true)
+    document.on_keydown(_ => @held = none, capture: true)
+    document.on_scroll(_ => let_go_if_moved(), capture: true)
+    window.on_resize(_ => @held = none)
+
+    // This hears of a redraw at once, even between the start of a press and its end.
+    MutationObserver(_ => steady())
+      .observe(document.element("body"), subtree: true, child_list: true, character_data: true)
+    await sleep(forever)
+  }
+}
+
+fn hold(event: browser.PointerEvent) {
+  @held = none
+  button = event.target?.as<Element>()?.closest("button:not(.toasts *)") else return
+  row = button.parent_element else return
+  @held = Held {
+    row,
+    top: row.get_bounding_client_rect().top,
+    button: button.get_bounding_client_rect(),
+  }
+}
+
+// How far down the screen the row has moved.
+fn Held.drift(self) -> F64 { @row.get_bounding_client_rect().top - @top }
+
+// The scrolling that's done here leaves the row in place, and so any other is the reader's own.
+fn let_go_if_moved() {
+  if @held is some(held) and held.drift().abs() > 1.0 { @held = none }
+}
+
+// The two things that scroll, each with the first and the last of its parts that may be shifted.
+table Pane | scroller: Str | first: Str         | last: Str {
+  margin   | ".margin"     | ".margin > header" | ".particulars"
+  page     | "html"        | "#reckoning"       | ".appendix"
+}
+
+fn steady() {
+  for pane in Pane.all { shift_up(pane, 0.0) }
+  if @held is some(held) and held.row.is_connected { put_back(held) }
+  place_toasts()
+}
+
+fn put_back(held: Held) {
+  if held.drift().abs() < 1.0 { return }
+
+  // In one column, the margin has no box of its own, and scrolls with the page.
+  is_in_margin = held.row.closest(".margin") is some(margin) and margin.client_height > 0
+  pane = if is_in_margin { Pane.margin } else { Pane.page }
+  document.element(pane.scroller).scroll_by(top: held.drift(), behavior: :instant)
+  if held.drift().abs() >= 1.0 { shift_up(pane, held.drift()) }
+}
+
+// This stands in for scrolling, at either end of a pane, until the next redraw.
+fn shift_up(pane: Pane, pixels: F64) {
+  document.element(pane.last).style.padding_bottom = "{max(pixels, 0.0)}px"
+  document.element(pane.first).style.margin_top = "{-pixels}px"
+}
+
+// Toasts that would cover the button go to the top of the window, or as near it as they can.
+fn place_toasts() {
+  list = document.element(".toasts")
+  if list.query_selector(".toast") is none { list.style.bottom = "" }
+  button = @held?.button else return
+  if not covers(list, button) { return }
+  list.style.bottom = ""
+  if not covers(list, button) { return }
+  foot = min(list.get_bounding_client_rect().height, button.top)
+  list.style.bottom = "calc(100% - {foot}px)"
+}
+
+fn covers(list: Element, button: DOMRect) -> Bool {
+  box = list.get_bounding_client_rect()
+  box.left < button.right
+    and button.left < box.right
+    and box.top < button.bottom
+    and button.top < box.bottom
+}
