@@ -12,25 +12,28 @@ pub fn open_screen(width: Int, height: Int) -> Screen {
   screen
 }
 
-// In pixels, from the window's top left corner.
-pub data Spot { x: F64, y: F64 }
-
-// Scrolls the target into sight, and gives the spot that's `below` pixels under its middle.
-pub fn Screen.spot_on(self, target: Str, below: F64 = 0.0) -> Spot {
-  @tab.hover(target)
-  box = @tab.bounding_box(target)
-  Spot { x: box.x + box.width / 2.0, y: box.y + box.height / 2.0 + below }
-}
-
-pub fn Screen.press(self, spot: Spot, times: Int = 1, apart: Duration = 600ms) {
-  page = css("html")
+// Presses the spot that's `below` pixels under a button's middle, and then the same spot again.
+// A step scrolls to a target that isn't wholly in sight, so the spot is reached through `around`,
+// which selects a small part of the page that has the button in it.
+pub fn Screen.press_spot(
+  self,
+  button: Str,
+  around: Str,
+  times: Int = 2,
+  apart: Duration = 600ms,
+  below: F64 = 0.0,
+) {
+  part = css(around)
+  @tab.hover(part)
+  box = @tab.bounding_box(button)
+  (x, y) = (box.x + box.width / 2.0, box.y + box.height / 2.0 + below)
   for _ in 0..times {
-    y = spot.y - @tab.bounding_box(page).y
+    origin = @tab.bounding_box(part)
     if @is_touch {
-      @tab.finger_down(page, spot.x, y)
+      @tab.finger_down(part, x - origin.x, y - origin.y)
       @tab.finger_up()
     } else {
-      @tab.point_at(page, spot.x, y)
+      @tab.point_at(part, x - origin.x, y - origin.y)
       @tab.pointer_down()
       @tab.pointer_up()
     }

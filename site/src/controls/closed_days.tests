@@ -67,15 +67,16 @@ test "a second press on Close or Reopen changes no other date" {
   set_time_limit(120s)
   (width, height) = each((1280, 800), (390, 844))
   screen = open_screen(width, height)
-  (tab, dates) = (screen.tab, "[data-place=warehouse] .holiday")
+  (tab, group) = (screen.tab, "[data-place=warehouse]")
+  dates = "{group} .holiday"
   enter(tab, "Days the ship is late", "17")
   tab.type("Another date when the warehouse is closed", "2027-03-16")
-  screen.press(screen.spot_on("Close the warehouse on this date"), times: 2)
+  screen.press_spot("Close the warehouse on this date", group)
   expect text_of(tab, dates) == "Tue 16 Mar 2027 | Fri 26 Mar 2027 | Mon 29 Mar 2027"
   expect total_of(tab) == "$9,675.00" and tab.count(css(".toast")) == 0
-  screen.press(screen.spot_on("Reopen the warehouse on Fri 26 Mar 2027"), times: 2)
+  screen.press_spot("Reopen the warehouse on Fri 26 Mar 2027", group)
   expect text_of(tab, dates) == "Tue 16 Mar 2027 | Mon 29 Mar 2027"
   expect total_of(tab) == "$9,675.00"
-  screen.press(screen.spot_on("Reopen the warehouse on Mon 29 Mar 2027"))
+  screen.press_spot("Reopen the warehouse on Mon 29 Mar 2027", group, times: 1)
   expect text_of(tab, dates) == "Tue 16 Mar 2027" and total_of(tab) == "$6,715.00"
 }

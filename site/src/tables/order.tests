@@ -1,5 +1,6 @@
 import test_tabs { BrowserTab, css, open_blank_tab, open_tab }
 import ../figures { open_plan }
+import ../pressing { open_screen }
 import ../reading { enter, plate_totals, text_of, total_of }
 import ../rules/trials { extreme_plan, march, six_on_tuesday }
 
@@ -87,6 +88,18 @@ test "unused bookings are listed by date, and each can be cleared" {
     == ["Unused: 0 trucks on Thu 11 Mar 2027, before discharge.", late]
   tab.click("Clear Thu 11 Mar 2027")
   expect text_of(tab, "#unused li") == late and total_of(tab) == "$3,925.00"
+}
+
+test "a second press on an unused date's × clears no other date" {
+  set_time_limit(120s)
+  screen = open_screen(each(360, 1280), 800)
+  for day in ["Fri 12", "Mon 15", "Tue 16"] { enter(screen.tab, "Trucks on {day} Mar", "3") }
+  enter(screen.tab, "Days the ship is late", "14")
+  screen.press_spot("Clear Fri 12 Mar 2027", "#unused")
+  expect screen.tab.texts(css("#unused li")).size == 2
+  screen.press_spot("Clear Mon 15 Mar 2027", "#unused")
+  expect text_of(screen.tab, "#unused li")
+    == "Unused: 3 trucks on Tue 16 Mar 2027, before discharge."
 }
 
 test "the copied order has the trucks that will run, and no prices" {
