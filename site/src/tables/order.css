@@ -10,6 +10,11 @@
 
 ul { width: fit-content; margin: 0 auto; padding: 0; font-size: 0.92rem; line-height: 1.3; }
 li { display: flex; align-items: center; justify-content: space-between; gap: 0.3rem; margin: 0.2rem 0 0; }
+li em { color: var(--faded-ink); }
+
+/* A line is as tall once it's cleared as it was with its button. */
+li { min-height: 1.7rem; }
+@media (max-width: 40rem) { li { min-height: 2lh; } }
 
 .actions { display: flex; flex-wrap: wrap; justify-content: center; gap: 0.5rem; margin-top: 0.4rem; }
 

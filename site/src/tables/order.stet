@@ -64,31 +64,49 @@ view Booking(row: OrderDay, edit plan: Plan) {
       on.change={@plan = @plan.with_booking(BookedDay(row.day), value)}
     />
     if @plan.booking_on(row.day) is not none {
-      <Clear day={BookedDay(row.day)} plan={edit @plan}/>
+      <Clear day={BookedDay(row.day)} on.clear={@plan = @plan.without_booking(BookedDay(row.day))}/>
     }
   </span>
 }
 
-view Clear(day: BookedDay, edit plan: Plan) {
+view Clear(day: BookedDay, on.clear) {
   <button
     class="plain clear"
     aria-label="Clear {full_date(day)}"
     title="Clear this date"
-    on.click={@plan = @plan.without_booking(day)}
+    on.click={on.clear()}
   >
     <Icon name={icons.x}/>
   </button>
 }
 
 view Unused(schedule: Schedule, edit plan: Plan) {
+  // A cleared date keeps its line until the next change, or another would slide under a second
+  // press.
+  var cleared: (BookedDay, Plan)? = none
+  live kept: List<BookedDay> = if @cleared is some((day, after)) and after == @plan {
+    [day]
+  } else {
+    []
+  }
+
+  fn clear(day: BookedDay) {
+    @plan = @plan.without_booking(day)
+    @cleared = (day, @plan)
+  }
+
   <ul id="unused" aria-label="Unused bookings" tabindex="-1">
-    for day in unused_dates(schedule) {
-      <li>
-        <span>
-          <strong>"Unused: "</strong>
-          "{truck_count(schedule.plan.trucks_on(day))} on {full_date(day)}, {why_unused(schedule, day)}."
-        </span>
-        <Clear day={day} plan={edit @plan}/>
+    for day in (unused_dates(schedule) + @kept).sorted() {
+      <li tabindex="-1">
+        if @kept.has(day) {
+          <em>"Cleared: {full_date(day)}."</em>
+        } else {
+          <span>
+            <strong>"Unused: "</strong>
+            "{truck_count(schedule.plan.trucks_on(day))} on {full_date(day)}, {why_unused(schedule, day)}."
+          </span>
+          <Clear day={day} on.clear={clear(day)}/>
+        }
       </li>
     }
   </ul>

@@ -87,7 +87,8 @@ test "unused bookings are listed by date, and each can be cleared" {
   expect tab.texts(css("#unused li"))
     == ["Unused: 0 trucks on Thu 11 Mar 2027, before discharge.", late]
   tab.click("Clear Thu 11 Mar 2027")
-  expect text_of(tab, "#unused li") == late and total_of(tab) == "$3,925.00"
+  expect tab.texts(css("#unused li")) == ["Cleared: Thu 11 Mar 2027.", late]
+  expect total_of(tab) == "$3,925.00"
 }
 
 test "a second press on an unused date's × clears no other date" {
@@ -96,10 +97,12 @@ test "a second press on an unused date's × clears no other date" {
   for day in ["Fri 12", "Mon 15", "Tue 16"] { enter(screen.tab, "Trucks on {day} Mar", "3") }
   enter(screen.tab, "Days the ship is late", "14")
   screen.press_spot("Clear Fri 12 Mar 2027", "#unused")
-  expect screen.tab.texts(css("#unused li")).size == 2
+  expect screen.tab.count(css("#unused button")) == 2
   screen.press_spot("Clear Mon 15 Mar 2027", "#unused")
-  expect text_of(screen.tab, "#unused li")
-    == "Unused: 3 trucks on Tue 16 Mar 2027, before discharge."
+  expect screen.tab.texts(css("#unused li"))
+    == ["Cleared: Mon 15 Mar 2027.", "Unused: 3 trucks on Tue 16 Mar 2027, before discharge."]
+  enter(screen.tab, "Days the ship is late", "4")
+  expect screen.tab.count(css("#unused li")) == 0
 }
 
 test "the copied order has the trucks that will run, and no prices" {
