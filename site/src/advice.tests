@@ -1,5 +1,6 @@
 import test_tabs { css, open_tab, wait }
 import ./figures { open_plan }
+import ./pressing { open_screen }
 import ./reading { enter, parts_of, plate_totals, text_of, total_of }
 import ./rules/plan { Plan, sample }
 import ./rules/trials { march, six_on_tuesday }
@@ -121,4 +122,28 @@ test "a search is for the delay in hand, and Undo brings back the dates that it 
   expect total_of(tab) == total and tab.count(css("#unused li")) == 0
   tab.click("Undo")
   expect (total_of(tab), text_of(tab, "#order .own, #unused li")) == before
+}
+
+const advice_line = ".notice:has(#advice)"
+
+test "a second press on the search, or on the advice, leaves the pin and the dates alone" {
+  set_time_limit(120s)
+  width = each(360, 390, 430, 768, 1280)
+  screen = open_screen(width, 844)
+  tab = screen.tab
+  screen.press_spot("Use 3 trucks", advice_line)
+  expect total_of(tab) == "$4,210.00" and tab.count(css("#order .own, #comparison")) == 0
+  tab.click("Back to the sample")
+  tab.click("Pin this plan")
+  screen.press_spot("Find a cheaper booking", advice_line)
+  expect total_of(tab) == "$3,925.00"
+  expect text_of(tab, "#comparison strong") == "Pinned at $5,075.00."
+}
+
+test "a share that's still in its field is taken, and then the plan is pinned" {
+  screen = open_screen(1100, 900)
+  screen.tab.type("Share waived", "40")
+  screen.press_spot("Pin this plan", advice_line, times: 1)
+  expect total_of(screen.tab) == "$3,749.00"
+  expect text_of(screen.tab, "#comparison strong") == "Pinned at $3,749.00."
 }

@@ -1,5 +1,6 @@
 import test_tabs { BrowserTab, css, open_tab }
 import ./figures { dollars, expect_figures, heights, open_plan, winter }
+import ./pressing { open_screen }
 import ./reading { dollars_at, enter, extent_of, plate_totals, text_of, total_of }
 import ./rules/model { Ledger, at_every_delay, sum_of }
 import ./rules/plan { Plan, sample }
@@ -139,4 +140,15 @@ test "the pin stays as it was while two tabs take turns to change their plans" {
   enter(second, "A truck’s round trip", "1")
   expect_pinned(first, sample)
   expect_pinned(second, sample)
+}
+
+test "a share that's still in its field is taken, and then the plans are swapped" {
+  screen = open_screen(1400, 1000)
+  tab = screen.tab
+  tab.click("Pin this plan")
+  enter(tab, "Trucks", "3")
+  tab.type("Share waived", "10")
+  screen.press_spot("Swap the two", "#comparison", times: 1, below: -10.0)
+  expect total_of(tab) == "$5,075.00"
+    and text_of(tab, "#comparison strong") == "Pinned at $4,126.00."
 }
