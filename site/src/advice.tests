@@ -147,3 +147,22 @@ test "a share that's still in its field is taken, and then the plan is pinned" {
   expect total_of(screen.tab) == "$3,749.00"
   expect text_of(screen.tab, "#comparison strong") == "Pinned at $3,749.00."
 }
+
+test "the advice is taken as it read, though an entry changes it or ends it during the press" {
+  set_time_limit(120s)
+  (field, text, total) =
+    each(("Share waived", "40", "$3,874.00"), ("Days the ship is late", "17", "$7,445.00"))
+  screen = open_screen(each(390, 1100), 900)
+  screen.tab.type(field, text)
+  screen.press_spot("Use 3 trucks", advice_line, times: 1)
+  expect total_of(screen.tab) == total and screen.tab.value(css("input[aria-label=Trucks]")) == "3"
+}
+
+test "taking the advice doesn't scroll back to its words, and away from its button" {
+  screen = open_screen(390, 844)
+  tab = screen.tab
+  tab.scroll_by("Use 3 trucks", 0.0, tab.bounding_box("Use 3 trucks").y - 5.0)
+  before = tab.bounding_box("Find a cheaper booking")
+  tab.tap("Use 3 trucks")
+  expect (tab.bounding_box("Find a cheaper booking").y - before.y).abs() < 1.0
+}

@@ -152,3 +152,13 @@ test "a share that's still in its field is taken, and then the plans are swapped
   expect total_of(tab) == "$5,075.00"
     and text_of(tab, "#comparison strong") == "Pinned at $4,126.00."
 }
+
+test "an entry can be swapped with the pin, though there was nothing to swap until it was taken" {
+  screen = open_screen(each(390, 1280), 844)
+  tab = screen.tab
+  tab.click("Pin this plan")
+  tab.type("Share waived", "40")
+  screen.press_spot("Swap the two", "#comparison", times: 1)
+  expect total_of(tab) == "$5,075.00"
+    and text_of(tab, "#comparison strong") == "Pinned at $3,749.00."
+}

@@ -1,10 +1,12 @@
 // Whatever a press changes, no other control comes to be where the button was.
 import json
 import random
-import test_tabs { BoundingBox, css, wait }
+import test_tabs { BoundingBox, BrowserTab, css, wait }
 import ./pressing { Screen, open_screen }
+import ./reading { enter }
 import ./rules/calendar { date_of }
-import ./rules/plan { Plan }
+import ./rules/plan { Plan, Trucks, sample }
+import ./rules/search { search }
 import ./rules/trials { random_waived_plan }
 import ./words { full_date }
 
@@ -35,7 +37,14 @@ fn press_anywhere(screen: Screen, button: Str, edit rng: random.Rng) -> Bounding
   tab.scroll_by(button, 0.0, F64(rng.below(1200) - 600))
   tab.hover(button)
   box = tab.bounding_box(button)
-  if screen.is_touch { tab.tap(button) } else { tab.click(button) }
+  if screen.is_touch {
+    tab.finger_down(button, box.width / 2.0, box.height / 2.0)
+    tab.finger_up()
+  } else {
+    tab.pointer_down()
+    tab.pointer_up()
+  }
+
   wait(600ms)
   box
 }
@@ -64,6 +73,10 @@ fn expect_a_safe_press(screen: Screen, button: Str, edit rng: random.Rng) {
   expect_no_other_control(screen, button, press_anywhere(screen, button, edit rng))
 }
 
+fn plan_of(tab: BrowserTab) -> Plan { json.decode<Plan>(tab.stored(:tab, "tab-plan") else "") }
+
+fn pin_of(tab: BrowserTab) -> Plan? { json.decode<Plan?>(tab.stored(:local, "pinned") else "null") }
+
 test "closing or reopening a date puts no other control in the button's place" {
   set_time_limit(120s)
   width = widths[each(0..widths.size)]
@@ -77,7 +90,7 @@ test "closing or reopening a date puts no other control in the button's place" {
     wait(10s)
 
     // Closing the terminal on the day of arrival changes the words above too.
-    arrival = json.decode<Plan>(tab.stored(:tab, "tab-plan") else "").arrival()
+    arrival = plan_of(tab).arrival()
     tab.type("Another date when the {place} is closed", "{date_of(arrival)}")
     expect_a_safe_press(screen, close, edit rng)
     dates = tab.texts(css("[data-place={place}] .holiday"))
@@ -85,4 +98,75 @@ test "closing or reopening a date puts no other control in the button's place" {
       expect_a_safe_press(screen, "Reopen the {place} on {date}", edit rng)
     }
   }
+}
+
+// The buttons above the plates, whatever they say at the moment.
+const take_advice = css(".notice .primary")
+const pin = css("#pin")
+
+test "no button above the plates puts another control in its place" {
+  set_time_limit(120s)
+  width = widths[each(0..widths.size)]
+  var rng = random.new(width + 1)
+  screen = open_any(width, edit rng)
+  tab = screen.tab
+  for button in [take_advice, "Find a cheaper booking", "Swap the two", pin, take_advice, "Unpin"] {
+    // The notice of another tab's plan comes just below these buttons.
+    if button == "Unpin" { tab.store(:local, "plan", json.encode(sample)) }
+    if tab.is_visible(button) { expect_a_safe_press(screen, button, edit rng) }
+  }
+
+  expect_a_safe_press(screen, "Use that plan instead", edit rng)
+}
+
+// Leaves an entry in a field, and gives the plan that it will make.
+fn begin_an_entry(tab: BrowserTab, edit rng: random.Rng) -> Plan {
+  var plan = plan_of(tab)
+  match rng.below(3) {
+    0 => {
+      plan.waiver = (plan.waiver / 100 + 1 + rng.below(99)) % 100 * 100
+      tab.type("Share waived", "{plan.waiver / 100}")
+    }
+    1 => {
+      plan.delay = (plan.delay + 1 + rng.below(28)) % 29
+      tab.type("Days the ship is late", "{plan.delay}")
+    }
+    else => {
+      plan.due += 1 + rng.below(6)
+      tab.type("Ship due", "{date_of(plan.due)}")
+    }
+  }
+
+  plan
+}
+
+test "a press that's made while typing takes the entry, and then does what the button said" {
+  set_time_limit(120s)
+  width = widths[each(0..widths.size)]
+  var rng = random.new(width + 2)
+  screen = open_any(width, edit rng)
+  tab = screen.tab
+
+  var entered = begin_an_entry(tab, edit rng)
+  expect_a_safe_press(screen, pin, edit rng)
+  expect plan_of(tab) == entered and pin_of(tab) == entered
+
+  pinned = plan_of(tab)
+  enter(tab, "Containers", "{pinned.boxes % 40 + 1}")
+  entered = begin_an_entry(tab, edit rng)
+  expect_a_safe_press(screen, "Swap the two", edit rng)
+  expect plan_of(tab) == pinned and pin_of(tab) == entered
+
+  entered = begin_an_entry(tab, edit rng)
+  if tab.is_visible(take_advice) {
+    said = tab.texts(take_advice)[0].words().list()[1].to_int() else panic("it names a number")
+    expect_a_safe_press(screen, take_advice, edit rng)
+    expect plan_of(tab) == entered.flat(Trucks(said))
+  } else {
+    tab.press("enter")
+  }
+
+  entered = begin_an_entry(tab, edit rng)
+  expect_a_safe_press(screen, "Find a cheaper booking", edit rng)
+  expect plan_of(tab) == search(entered)
 }
