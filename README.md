@@ -28,6 +28,7 @@ Among the changes since the pin, a date that was booked, changed or cleared is n
 - **A drag on Plate III, or a date in "Ship due", is shown at once,** but only changes the plan when you let go on another day, or end the typing on a whole date. Enter ends the typing, and so does leaving the field or the page.
 - **A scroll, a pinch or an entry that's turned down is no change.** It leaves Undo, the pin and every saved plan as they were.
 - **A second press on the same spot repeats the first, or does nothing.** The page scrolls to keep a pressed button where it is, and toasts that would cover it go to the top of the window. The date that was reopened last keeps its line, struck out, and an unused date that's cleared keeps its line until the next change.
+- **A press that's made while you're typing takes the entry first.** It then does what the button said as you pressed it, so "Use 3 trucks" books 3 even if the entry changes the advice.
 
 ## Booking trucks by the date
 

@@ -57,6 +57,16 @@ button:where(:not(th *, .plain, .toast *)) {
   border-top: 1px solid var(--rule);
 
   p { flex: 1 1 22rem; margin: 0; line-height: 1.3; }
+
+  /* Where a button is across the page depends on none of the words. */
+  .buttons {
+    display: flex;
+    flex-wrap: wrap;
+    justify-content: end;
+    align-self: start;
+    gap: inherit;
+    margin-left: auto;
+  }
 }
 
 .capitals {

@@ -4,7 +4,7 @@ import ./rules/fleets { Fleet, cheapest, wins }
 import ./rules/plan { max_trucks }
 import ./words { lateness, money, truck_count }
 
-pub view Advice(bill: Bill, fleets: [Fleet], on.book: Int, on.search) {
+pub view Advice(bill: Bill, fleets: [Fleet], on.book: Int, on.search, children: view()) {
   // The button goes once it's pressed, so the focus needs somewhere else to be.
   fn accept(trucks: Int) {
     on.book(trucks)
@@ -39,8 +39,38 @@ pub view Advice(bill: Bill, fleets: [Fleet], on.book: Int, on.search) {
       "cheapest on {wins(best, fleets)} of {best.outcomes.size} arrival days."
     </a>
   </p>
-  if saving >= 0 and not is_taken {
-    <button class="primary" on.click={accept(best.trucks)}>"Use {truck_count(best.trucks)}"</button>
+  <div class="buttons">
+    <Offer
+      trucks={if saving >= 0 and not is_taken { some(Int(best.trucks)) } else { none }}
+      on.accept={accept(value)}
+    />
+    <button on.click={on.search()}>"Find a cheaper booking"</button>
+    children()
+  </div>
+}
+
+// The offer keeps its room when there's none, so that the other buttons stay where they are.
+view Offer(trucks: Int?, on.accept: Int) {
+  // A press first takes any entry that's being typed, which may change the advice or end it. The
+  // button keeps to what it said until the press is over.
+  var pressed: Int? = none
+
+  fn accept(offered: Int) {
+    @pressed = none
+    on.accept(offered)
   }
-  <button on.click={on.search()}>"Find a cheaper booking"</button>
+
+  // With a tabindex, the empty room takes a tap that the browser would give to the nearest button.
+  <div class="offer" tabindex="-1">
+    if (if @pressed is none { trucks } else { @pressed }) is some(offered) {
+      <button
+        class="primary"
+        on.mousedown={if event.button == 0 { @pressed = offered }}
+        on.mouseleave={@pressed = none}
+        on.click={accept(offered)}
+      >
+        "Use {truck_count(offered)}"
+      </button>
+    }
+  </div>
 }

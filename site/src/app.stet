@@ -133,16 +133,12 @@ view Page() {
     <main>
       <Reckoning bill={@bill} pinned={@pinned_bill}/>
       <div class="notice">
-        <Advice
-          bill={@bill}
-          fleets={@fleets}
-          on.book={book_flat(value)}
-          on.search={find_cheaper()}
-        />
-        <button id="pin" on.click={@saved_pin.set(@plan)}>
-          <Icon name={icons.pin}/>
-          if @pinned is none { "Pin this plan" } else { "Pin this instead" }
-        </button>
+        <Advice bill={@bill} fleets={@fleets} on.book={book_flat(value)} on.search={find_cheaper()}>
+          <button id="pin" on.click={@saved_pin.set(@plan)}>
+            <Icon name={icons.pin}/>
+            if @pinned is none { "Pin this plan" } else { "Pin this instead" }
+          </button>
+        </Advice>
       </div>
       if @pinned_bill is some(other) {
         <Comparison bill={@bill} pinned={other} on.swap={swap()} on.unpin={unpin()}/>

@@ -18,8 +18,10 @@ pub view Comparison(bill: Bill, pinned: Bill, on.swap, on.unpin) {
         <em>"{changes.join("; ")}."</em>
       }
     </p>
-    <button on.click={on.swap()} disabled={changes.is_empty()}>"Swap the two"</button>
-    <button on.click={on.unpin()}>"Unpin"</button>
+    <div class="buttons">
+      <button on.click={on.swap()} disabled={changes.is_empty()}>"Swap the two"</button>
+      <button on.click={on.unpin()}>"Unpin"</button>
+    </div>
   </section>
 }
 

@@ -36,9 +36,11 @@ fn press_anywhere(screen: Screen, button: Str, edit rng: random.Rng) -> Bounding
   tab = screen.tab
   tab.scroll_by(button, 0.0, F64(rng.below(1200) - 600))
   tab.hover(button)
-  box = tab.bounding_box(button)
+  var box = tab.bounding_box(button)
   if screen.is_touch {
+    // This step may scroll again.
     tab.finger_down(button, box.width / 2.0, box.height / 2.0)
+    box = tab.bounding_box(button)
     tab.finger_up()
   } else {
     tab.pointer_down()

@@ -5,8 +5,9 @@
 // This holds a button up and down. The styles have to keep it from moving sideways.
 import browser
 
-// The button may go once it's pressed, so it's the element around it that's held.
-data Held { row: Element, top: F64, button: DOMRect }
+// Where things were on the screen as the press began.
+data Anchor { element: Element, bottom: F64 }
+data Held { button: DOMRect, anchors: List<Anchor> }
 
 var held: Held? = none
 
@@ -29,20 +30,32 @@ pub view SteadyButtons() {
 fn hold(event: browser.PointerEvent) {
   @held = none
   button = event.target?.as<Element>()?.closest("button:not(.toasts *)") else return
-  row = button.parent_element else return
+
+  // The button may go once it's pressed, so it's the element around it that's held. If its whole
+  // notice goes, the one above is held, so that its buttons don't come down.
+  elements = [button.parent_element, button.closest(".notice")?.previous_element_sibling]
   @held = Held {
-    row,
-    top: row.get_bounding_client_rect().top,
     button: button.get_bounding_client_rect(),
+    anchors: elements.filter_map(found => found.map(element => Anchor(element))),
   }
 }
 
-// How far down the screen the row has moved.
-fn Held.drift(self) -> F64 { @row.get_bounding_client_rect().top - @top }
+fn Anchor.new(element: Element) -> Anchor {
+  Anchor { element, bottom: element.get_bounding_client_rect().bottom }
+}
 
-// The scrolling that's done here leaves the row in place, and so any other is the reader's own.
+// How far down the screen it has moved.
+fn Anchor.drift(self) -> F64 { @element.get_bounding_client_rect().bottom - @bottom }
+
+fn Anchor.has_moved(self) -> Bool { @drift().abs() >= 1.0 }
+
+fn held_anchor() -> Anchor? {
+  (try @held).anchors.first_where(anchor => anchor.element.is_connected)
+}
+
+// The scrolling that's done here leaves the anchor in place, so any other is the reader's own.
 fn let_go_if_moved() {
-  if @held is some(held) and held.drift().abs() > 1.0 { @held = none }
+  if held_anchor() is some(anchor) and anchor.has_moved() { @held = none }
 }
 
 // The two things that scroll, each with the first and the last of its parts that may be shifted.
@@ -53,18 +66,16 @@ table Pane | scroller: Str | first: Str         | last: Str {
 
 fn steady() {
   for pane in Pane.all { shift_up(pane, 0.0) }
-  if @held is some(held) and held.row.is_connected { put_back(held) }
+  if held_anchor() is some(anchor) and anchor.has_moved() { put_back(anchor) }
   place_toasts()
 }
 
-fn put_back(held: Held) {
-  if held.drift().abs() < 1.0 { return }
-
+fn put_back(anchor: Anchor) {
   // In one column, the margin has no box of its own, and scrolls with the page.
-  is_in_margin = held.row.closest(".margin") is some(margin) and margin.client_height > 0
+  is_in_margin = anchor.element.closest(".margin") is some(margin) and margin.client_height > 0
   pane = if is_in_margin { Pane.margin } else { Pane.page }
-  document.element(pane.scroller).scroll_by(top: held.drift(), behavior: :instant)
-  if held.drift().abs() >= 1.0 { shift_up(pane, held.drift()) }
+  document.element(pane.scroller).scroll_by(top: anchor.drift(), behavior: :instant)
+  if anchor.has_moved() { shift_up(pane, anchor.drift()) }
 }
 
 // This stands in for scrolling, at either end of a pane, until the next redraw.

@@ -1,0 +1,1 @@
+.offer { display: grid; min-width: 8em; }
