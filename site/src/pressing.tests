@@ -12,6 +12,17 @@ pub fn open_screen(width: Int, height: Int) -> Screen {
   screen
 }
 
+pub fn Screen.press_at(self, target: Str, x: F64, y: F64) {
+  if @is_touch {
+    @tab.finger_down(target, x, y)
+    @tab.finger_up()
+  } else {
+    @tab.point_at(target, x, y)
+    @tab.pointer_down()
+    @tab.pointer_up()
+  }
+}
+
 // Presses the spot that's `below` pixels under a button's middle, and then the same spot again.
 // A step scrolls to a target that isn't wholly in sight, so the spot is reached through `around`,
 // which selects a small part of the page that has the button in it.
@@ -29,15 +40,7 @@ pub fn Screen.press_spot(
   (x, y) = (box.x + box.width / 2.0, box.y + box.height / 2.0 + below)
   for _ in 0..times {
     origin = @tab.bounding_box(part)
-    if @is_touch {
-      @tab.finger_down(part, x - origin.x, y - origin.y)
-      @tab.finger_up()
-    } else {
-      @tab.point_at(part, x - origin.x, y - origin.y)
-      @tab.pointer_down()
-      @tab.pointer_up()
-    }
-
+    @press_at(part, x - origin.x, y - origin.y)
     wait(apart)
   }
 }

@@ -4,11 +4,13 @@ import random
 import test_tabs { BoundingBox, BrowserTab, css, wait }
 import ./pressing { Screen, open_screen }
 import ./reading { enter }
+import ./rules/bill { Bill }
+import ./rules/order { order_for }
 import ./rules/calendar { date_of }
-import ./rules/plan { Plan, Trucks, sample }
+import ./rules/plan { BookedDay, Plan, Trucks, sample }
 import ./rules/search { search }
 import ./rules/trials { random_waived_plan }
-import ./words { full_date }
+import ./words { date, full_date }
 
 with test_tabs
 
@@ -96,8 +98,8 @@ test "closing or reopening a date puts no other control in the button's place" {
     tab.type("Another date when the {place} is closed", "{date_of(arrival)}")
     expect_a_safe_press(screen, close, edit rng)
     dates = tab.texts(css("[data-place={place}] .holiday"))
-    for date in Set.of([full_date(arrival), dates[0], dates[dates.size - 1]]) {
-      expect_a_safe_press(screen, "Reopen the {place} on {date}", edit rng)
+    for listed in Set.of([full_date(arrival), dates[0], dates[dates.size - 1]]) {
+      expect_a_safe_press(screen, "Reopen the {place} on {listed}", edit rng)
     }
   }
 }
@@ -171,4 +173,38 @@ test "a press that's made while typing takes the entry, and then does what the b
   entered = begin_an_entry(tab, edit rng)
   expect_a_safe_press(screen, "Find a cheaper booking", edit rng)
   expect plan_of(tab) == search(entered)
+}
+
+test "an order's + and − stay in place, and a press on any corner is for their date alone" {
+  set_time_limit(120s)
+  width = widths[each(0..widths.size)]
+  var rng = random.new(width + 3)
+  screen = open_any(width, edit rng)
+  tab = screen.tab
+
+  // With no dates, the first press adds the most to the page.
+  var plan = plan_of(tab).flat(Trucks(2 + rng.below(6)))
+  tab.store(:tab, "tab-plan", json.encode(plan))
+  tab.reload()
+  rows = order_for(Bill(plan).schedule)
+  day = BookedDay(rows[rng.below(rows.size)].day)
+  stepper = css(".stepper:has([aria-label='Trucks on {date(day)}'])")
+  for (name, limit) in [("one more", 8), ("one fewer", 0)] {
+    button = "Trucks on {date(day)}: {name}"
+    was = press_anywhere(screen, button, edit rng)
+    expect_no_other_control(screen, button, was)
+
+    // These go on past the limit, where the browser may give a finger to the nearest live control.
+    left = was.x - tab.bounding_box(stepper).x
+    for press in 0..12 {
+      now = tab.bounding_box(button)
+      expect now.x == was.x and (now.y - was.y).abs() < 2.0
+      x = left + if press % 2 == 0 { 2.0 } else { was.width - 2.0 }
+      screen.press_at(stepper, x, if press % 4 < 2 { 2.0 } else { was.height - 2.0 })
+      wait(700ms)
+    }
+
+    plan = plan.with_booking(day, limit)
+    expect plan_of(tab) == plan and tab.count(css("input:focus")) == 0
+  }
 }
