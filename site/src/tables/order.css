@@ -1,6 +1,8 @@
 .days { max-width: 44rem; margin-inline: auto; }
 .days :global(tr:has(.own)) { --row-background: var(--highlight); }
 
+/* A day is as wide with its mark as without, or the first booking would move every button. */
+.day { display: block; width: clamp(3.7em, 100vw - 20rem, 7.5em); }
 .own { font-weight: 700; }
 .own::after { content: "\a0▲" / ", your own date"; font-size: 0.7em; }
 

@@ -30,7 +30,9 @@ pub view Order(bill: Bill, edit plan: Plan, on.clear) {
     <data_table.Table table={@table} label="Each day’s trucks" cards={false} class="days">
       view cell(row, field) {
         match field {
-          "date" => <span class.own={@plan.booking_on(row.day) is not none}>{date(row.day)}</span>
+          "date" => <span class="day" class.own={@plan.booking_on(row.day) is not none}>
+            {date(row.day)}
+          </span>
           "trucks" => <Booking row={row} plan={edit @plan}/>
           else => "{@table.cell_text(row, field)}"
         }

@@ -166,13 +166,13 @@ test "every press on one spot of + or − counts for that date, up to its limit"
   below = each(0.0, -5.0, 5.0)
   screen = open_screen(width, height)
   (tab, field) = (screen.tab, "Trucks on Tue 16 Mar")
-  plus = "{field}: one more"
-  screen.press_spot(plus, "#order tbody", times: 4, apart: 700ms, below: below)
+  (plus, row) = ("{field}: one more", "#order tr:has([aria-label='{field}'])")
+  screen.press_spot(plus, row, times: 4, apart: 700ms, below: below)
   expect tab.value(field) == "6" and text_of(tab, "#order .own") == "Tue 16 Mar"
   expect total_of(tab) == "$3,925.00"
-  screen.press_spot(plus, "#order tbody", times: 4, apart: 700ms, below: below)
+  screen.press_spot(plus, row, times: 4, apart: 700ms, below: below)
   expect tab.value(field) == "8" and text_of(tab, "#order .own") == "Tue 16 Mar"
   tab.click("Back to the sample")
-  screen.press_spot("{field}: one fewer", "#order tbody", times: 3, apart: 700ms, below: below)
+  screen.press_spot("{field}: one fewer", row, times: 3, apart: 700ms, below: below)
   expect tab.value(field) == "0" and text_of(tab, "#order .own") == "Tue 16 Mar"
 }
