@@ -154,3 +154,16 @@ test "the page fits a phone, a tablet and a desk, even with a bill in the millio
     expect (width, tab.overflows_horizontally(css("html"))) == (width, false)
   }
 }
+
+const title = "When the Free Days End"
+
+test "the tab has the page's own title" {
+  tab = open_tab("/")
+  expect tab.title() == title
+  enter(tab, "Share waived", "40")
+  expect tab.title() == title
+  tab.click("Find a cheaper booking")
+  expect tab.title() == title
+  tab.reload()
+  expect tab.title() == title
+}
