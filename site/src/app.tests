@@ -134,10 +134,10 @@ test "the offer to undo ends with the next change, which it would otherwise lose
   expect not tab.is_visible("Undo")
 }
 
-test "the plates still agree after random use" {
+test "the plates still agree after random use, and the tab keeps its title throughout" {
   set_time_limit(120s)
   tab = open_tab("/")
-  tab.run_random_steps(40)
+  always(() => tab.title() == title, () => tab.run_random_steps(40))
   tab.press_in("Day of the bill", "end")
   expect plate_totals(tab) == List.filled(3, total_of(tab))
 }
