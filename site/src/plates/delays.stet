@@ -91,7 +91,6 @@ view Landing(outcome: Outcome, scale: MoneyScale, free_days: Int) {
   middle = columns.middle(outcome.delay)
   lost_share = F64(outcome.lost_days) / F64(max(free_days, 1))
 
-  <title>"{date(outcome.arrival)}, {lateness(outcome.delay)}: {money(outcome.owed.total())}"</title>
   <Stack owed={outcome.owed} scale={scale} x={left} width={width}/>
   if outcome.delay % 2 == 0 {
     <text x={middle} y={plot_bottom + 14} text-anchor="middle">"{outcome.delay}"</text>
