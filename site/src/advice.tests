@@ -166,3 +166,14 @@ test "taking the advice doesn't scroll back to its words, and away from its butt
   tab.tap("Use 3 trucks")
   expect (tab.bounding_box("Find a cheaper booking").y - before.y).abs() < 1.0
 }
+
+test "toasts make way for the search's button, stay in sight, and go back once she scrolls" {
+  tab = open_screen(360, 740).tab
+  tab.tap("Find a cheaper booking")
+  expect tab.bounding_box("Undo").y < 100.0
+  enter(tab, "Trucks", "9")
+  toasts = tab.bounding_boxes(css(".toast"))
+  expect toasts.size == 2 and toasts.all(toast => 0.0 <= toast.y < 200.0)
+  tab.scroll_by(css("#reckoning"), 0.0, 300.0)
+  expect tab.bounding_box("Undo").y > 600.0
+}

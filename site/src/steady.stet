@@ -17,7 +17,7 @@ pub view SteadyButtons() {
     await next_draw()
     document.on_pointerdown(event => hold(event), capture: true)
     document.on_keydown(_ => @held = none, capture: true)
-    document.on_scroll(_ => let_go_if_moved(), capture: true)
+    document.on_scroll(_ => notice_a_scroll(), capture: true)
     window.on_resize(_ => @held = none)
 
     // This hears of a redraw at once, even between the start of a press and its end.
@@ -54,8 +54,9 @@ fn held_anchor() -> Anchor? {
 }
 
 // The scrolling that's done here leaves the anchor in place, so any other is the reader's own.
-fn let_go_if_moved() {
+fn notice_a_scroll() {
   if held_anchor() is some(anchor) and anchor.has_moved() { @held = none }
+  if @held is none { lower_toasts() }
 }
 
 // The two things that scroll, each with the first and the last of its parts that may be shifted.
@@ -84,17 +85,22 @@ fn shift_up(pane: Pane, pixels: F64) {
   document.element(pane.first).style.margin_top = "{-pixels}px"
 }
 
-// Toasts that would cover the button go to the top of the window, or as near it as they can.
+// Toasts that would cover the button go to the top of the window. They stay there until the reader
+// scrolls, since a press that ends the hold may be meant for one of them.
 fn place_toasts() {
   list = document.element(".toasts")
-  if list.query_selector(".toast") is none { list.style.bottom = "" }
+  if list.query_selector(".toast") is none { lower_toasts() }
+  if list.style.bottom != "" { raise_toasts(list.get_bounding_client_rect().height) }
+
   button = @held?.button else return
-  if not covers(list, button) { return }
-  list.style.bottom = ""
-  if not covers(list, button) { return }
-  foot = min(list.get_bounding_client_rect().height, button.top)
-  list.style.bottom = "calc(100% - {foot}px)"
+  if covers(list, button) { lower_toasts() }
+  if covers(list, button) { raise_toasts(min(list.get_bounding_client_rect().height, button.top)) }
 }
+
+// The foot of the list is this many pixels from the top of the window.
+fn raise_toasts(foot: F64) { document.element(".toasts").style.bottom = "calc(100% - {foot}px)" }
+
+fn lower_toasts() { document.element(".toasts").style.bottom = "" }
 
 fn covers(list: Element, button: DOMRect) -> Bool {
   box = list.get_bounding_client_rect()
