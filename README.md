@@ -3,7 +3,7 @@
 A web page on which a freight forwarder tries out late ships, extra trucks and slow unloading, and sees what a batch of containers will cost. It has no server. It's written in Stet, whose pages are experimental, and it has only been tried in Chromium.
 
     stet run --watch    # serves the page, and needs Node 22.15 or later
-    stet test           # runs the tests, a few of which need Chromium
+    stet test           # runs the tests, many of which need Chromium
     stet prove          # proves the claims
     stet release        # writes the site to site/dist
 
@@ -23,11 +23,11 @@ One plan and one pin are kept, so a second pin replaces the first. Plates I and 
 
 Among the changes since the pin, a date that was booked, changed or cleared is named only if the two plans give it different numbers of trucks, whether by a booking or by "Trucks". Both numbers are shown. The other such dates are just counted.
 
-## What counts as a change
+## Touches and presses
 
 - **A drag on Plate III, or a date in "Ship due", is shown at once,** but only changes the plan when you let go on another day, or end the typing on a whole date. Enter ends the typing, and so does leaving the field or the page.
 - **A scroll, a pinch or an entry that's turned down is no change.** It leaves Undo, the pin and every saved plan as they were.
-- **A second press on the same spot repeats the first, or does nothing.** The page scrolls to keep a pressed button where it is, and toasts that would cover it go to the top of the window. The date that was reopened last keeps its line, struck out, and an unused date that's cleared keeps its line until the next change.
+- **A second press on the same spot repeats the first, or does nothing.** The page scrolls to keep a pressed button where it is, and toasts that would cover it go to the top of the window until you scroll. The date that was reopened last keeps its line, struck out, and an unused date that's cleared keeps its line until the next change.
 - **A press that's made while you're typing takes the entry first.** It then does what the button said as you pressed it, so "Use 3 trucks" books 3 even if the entry changes the advice.
 
 ## Booking trucks by the date
@@ -47,6 +47,14 @@ Among the changes since the pin, a date that was booked, changed or cleared is n
 - **Demurrage is always shown after the waiver,** and the advice and the search go by that. A ribbon's sums give the contract's rates, and then the amount waived.
 - **The boxes share the credit note to the cent.** Each gets its own share, rounded down. The cents that are left go one each to the boxes that lost most by that, and in a tie to the earlier box. So two boxes with the same stay can differ by a cent, and a slightly larger share can move a spare cent to another box.
 - **By the end of each day,** you owe the contract's demurrage so far, less the share of it, rounded as the credit note is. So two days with the same charges can differ by a cent too.
+
+## Limits
+
+- **A search may miss the cheapest booking,** and may make other delays dearer.
+- **"Use that plan instead" has no Undo,** and no Undo outlasts a reload.
+- **A saved plan or pin that can't be read is passed over** without a word. The page opens on the sample, or with no pin.
+- **Printing isn't promised.**
+- **A second press can't repeat the first if an entry has taken its button away.** If an entry that's still being typed changes the advice, a second press takes the new advice. If it removes the order's row that you pressed, another row is then there. A toast's buttons go with it too, and uncover what's beneath.
 
 ## How the days are counted
 
@@ -97,7 +105,10 @@ The proofs stop where the page begins. These are **only tested**:
 - **The advice's words and savings, the changes since the pin, the copied order, Undo, and opening an older saved plan.** A browser's refusal to copy is only tested with a fake clipboard, outside the page.
 - **That a pinned plan stays as it was.** All three plates are compared with the model after every setting has changed, after a reload and a swap, and while two tabs change their plans.
 - **That no open tab loses its plan,** while three of them take random turns to change, reload and close.
-- **That the keys reach every caption that a mouse can,** and that a scroll, a pinch or one of the browser's shortcuts leaves the plan alone.
+- **That the keys reach every caption that a mouse can,** and that the browser's shortcuts leave the plan alone.
+- **That a scroll, a pinch or an entry that's turned down loses nothing.** strays.tests draws gestures, and has a wrong entry for each kind of field.
+- **That a second press works no other control, and that a press made while typing isn't lost.** second_presses.tests draws plans, pins and scrolling at ten widths from 360 to 1920 pixels. Touch is emulated, and hasn't been tried on a real phone.
+- **That the tab's title is always "When the Free Days End".**
 - The rest of what the page draws and does: the shapes, the controls, wrong entries, dragging, touch and saving. No proof says that the views never panic.
 
 These are **checked at run time**: that each entry is in range, and that the two places share an open weekday. A field turns down an entry that breaks them, and a saved plan that does gives way to the sample.
