@@ -59,8 +59,12 @@ live pinned_outcomes = @pinned.map(other => by_delay(other)) else []
 // No proof says that the rules are handed the right plan, so page tests check it after each event.
 tested claim @bill.schedule.plan == @shown and @outcomes[@shown.delay].owed == @bill.owed
 
-tested claim Plan { ..@terms, delay: @shown.delay, trucks: @shown.trucks, bookings: @shown.bookings }
-  == @shown
+tested claim Plan {
+  ..@terms,
+  delay: @shown.delay,
+  trucks: @shown.trucks,
+  bookings: @shown.bookings,
+} == @shown
 
 tested claim if @pinned_bill is some(other) {
   @pinned == other.schedule.plan and @pinned_outcomes[other.schedule.plan.delay].owed == other.owed

@@ -94,11 +94,15 @@ fn place_toasts() {
 
   button = @held?.button else return
   if covers(list, button) { lower_toasts() }
-  if covers(list, button) { raise_toasts(min(list.get_bounding_client_rect().height, button.top)) }
+  if covers(list, button) {
+    raise_toasts(min(list.get_bounding_client_rect().height, button.top))
+  }
 }
 
 // The foot of the list is this many pixels from the top of the window.
-fn raise_toasts(foot: F64) { document.element(".toasts").style.bottom = "calc(100% - {foot}px)" }
+fn raise_toasts(foot: F64) {
+  document.element(".toasts").style.bottom = "calc(100% - {foot}px)"
+}
 
 fn lower_toasts() { document.element(".toasts").style.bottom = "" }
 
