@@ -27,7 +27,7 @@ Among the changes since the pin, a date that was booked, changed or cleared is n
 
 - **A drag on Plate III, or a date in "Ship due", is shown at once,** but only changes the plan when you let go on another day, or end the typing on a whole date. Enter ends the typing, and so does leaving the field or the page.
 - **A scroll, a pinch or an entry that's turned down is no change.** It leaves Undo, the pin and every saved plan as they were.
-- **A second press on the same spot repeats the first, or does nothing.** The page scrolls to keep a pressed button where it is, and toasts that would cover it go to the top of the window until you scroll. The date that was reopened last keeps its line, struck out, and an unused date that's cleared keeps its line until the next change.
+- **A second press on the same spot repeats the first, or does nothing.** The page scrolls to keep a pressed button where it is, and toasts that would cover it go to the top of the window until you scroll. Each place keeps a struck-out line for the date that it reopened last, until a reload. The unused date that was cleared last keeps its line whenever the plan is as that left it, until a reload.
 - **A press that's made while you're typing takes the entry first.** It then does what the button said as you pressed it, so "Use 3 trucks" books 3 even if the entry changes the advice.
 
 ## Booking trucks by the date
@@ -39,6 +39,7 @@ Among the changes since the pin, a date that was booked, changed or cleared is n
 - **Find a cheaper booking** searches for the delay in hand. It replaces all your dates, unused ones too, and nothing else. Every row becomes a date of your own, with just the trucks that will run. If it finds nothing cheaper, it changes nothing. Afterward the plan costs no more than before or than any flat number, and no change to one date makes it cheaper. It may not be the cheapest of all.
 - **Copy the order** copies a line for each day with trips, with the trucks that will run and no prices.
 - **Undo** is offered after a search, and after all your dates are cleared. It lasts until the next change or reload, or until you dismiss it.
+- **"Back to the sample" has an Undo of its own.** It's hidden by the next change, and returns if the plan becomes the sample again before a reload.
 
 ## Waiving part of the demurrage
 
@@ -119,5 +120,5 @@ The page uses the starter's look, restyled as paper and always light, with extra
 
 - widgets/tooltips, since a plate's readings go in its caption, where a finger can get them and they cover nothing.
 - widgets/tabs, since the plates are meant to be seen together.
-- extra/undo, since each Undo is a single step that ends with the next change.
+- extra/undo, since each Undo is a single step, with no history behind it.
 - extra/data_table's grid, since the order has only one column to edit, and its − and + buttons suit a finger better than a cell cursor does.
