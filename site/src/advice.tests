@@ -1,9 +1,9 @@
 import test_tabs { css, open_tab, wait }
-import ./figures { open_plan }
-import ./pressing { open_screen }
-import ./reading { enter, parts_of, plate_totals, text_of, total_of }
 import ./rules/plan { Plan, sample }
 import ./rules/trials { march, six_on_tuesday }
+import ./testing/opening { open_plan }
+import ./testing/pressing { open_screen }
+import ./testing/reading { enter, parts_of, plate_totals, text_of, total_of }
 
 with test_tabs
 

@@ -1,7 +1,7 @@
 import json
 import random
 import test_tabs { css, open_blank_tab, open_tab }
-import ./reading { enter, plate_totals, total_of }
+import ./testing/reading { enter, plate_totals, total_of }
 
 with test_tabs
 

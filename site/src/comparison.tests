@@ -1,10 +1,11 @@
 import test_tabs { BrowserTab, css, open_tab }
-import ./figures { dollars, expect_figures, heights, open_plan, winter }
-import ./pressing { open_screen }
-import ./reading { dollars_at, enter, extent_of, plate_totals, text_of, total_of }
 import ./rules/model { Ledger, at_every_delay, sum_of }
 import ./rules/plan { Plan, sample }
-import ./rules/trials { random_plan, six_on_tuesday }
+import ./rules/trials { random_plan, six_on_tuesday, winter }
+import ./testing/expecting { dollars, expect_figures }
+import ./testing/opening { open_plan }
+import ./testing/pressing { open_screen }
+import ./testing/reading { dollars_at, enter, extent_of, heights, plate_totals, text_of, total_of }
 
 with test_tabs
 

@@ -1,5 +1,5 @@
 import test_tabs { css, open_tab }
-import ./reading { text_of }
+import ./testing/reading { text_of }
 
 test "the notes' example of five free days from a Friday is what the page charges" with test_tabs {
   tab = open_tab("/")

@@ -1,5 +1,5 @@
 import test_tabs { open_tab }
-import ./reading { text_of }
+import ./testing/reading { text_of }
 
 test "the reckoning gives the total and its parts" with test_tabs {
   tab = open_tab("/")

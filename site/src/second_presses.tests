@@ -2,14 +2,14 @@
 import json
 import random
 import test_tabs { BoundingBox, BrowserTab, css, wait }
-import ./pressing { Screen, open_screen }
-import ./reading { enter }
 import ./rules/bill { Bill }
-import ./rules/order { order_for }
 import ./rules/calendar { date_of }
+import ./rules/order { order_for }
 import ./rules/plan { BookedDay, Plan, Trucks, sample }
 import ./rules/search { search }
 import ./rules/trials { random_waived_plan }
+import ./testing/pressing { Screen, open_screen }
+import ./testing/reading { enter }
 import ./words { date, full_date }
 
 with test_tabs

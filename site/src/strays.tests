@@ -2,9 +2,9 @@
 import json
 import random
 import test_tabs { BrowserTab, css, open_tab }
-import ./pressing { open_screen }
-import ./reading { enter, total_of }
 import ./rules/plan { Plan, sample }
+import ./testing/pressing { open_screen }
+import ./testing/reading { enter, total_of }
 
 with test_tabs
 

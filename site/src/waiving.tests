@@ -1,8 +1,8 @@
 // A waiver, from its field to every figure on the page.
 import test_tabs { BrowserTab, css, open_blank_tab, open_tab }
-import ./figures { heights, open_plan }
-import ./reading { enter, parts_of, plate_totals, text_of, total_of }
 import ./rules/plan { Plan, sample }
+import ./testing/opening { open_plan }
+import ./testing/reading { enter, heights, parts_of, plate_totals, text_of, total_of }
 
 with test_tabs
 

@@ -1,8 +1,8 @@
 import test_tabs { css, open_tab }
-import ../figures { open_plan }
-import ../pressing { open_screen }
-import ../reading { enter, text_of, total_of }
 import ../rules/plan { sample }
+import ../testing/opening { open_plan }
+import ../testing/pressing { open_screen }
+import ../testing/reading { enter, text_of, total_of }
 
 with test_tabs
 

@@ -1,6 +1,6 @@
 import random
 import test_tabs { open_tab }
-import ../reading { enter, parts_of, text_of, total_of }
+import ../testing/reading { enter, parts_of, text_of, total_of }
 
 with test_tabs
 

@@ -1,5 +1,5 @@
 import test_tabs { BrowserTab, css, open_blank_tab, open_tab }
-import ../reading { dollars_at, enter, number_of, plate_totals, text_of }
+import ../testing/reading { dollars_at, enter, number_of, plate_totals, text_of }
 
 with test_tabs
 

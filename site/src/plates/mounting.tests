@@ -1,5 +1,5 @@
 import test_tabs { css, open_tab }
-import ../reading { dollars_at, enter, extent_of, number_of, text_of }
+import ../testing/reading { dollars_at, enter, extent_of, number_of, text_of }
 
 with test_tabs
 

@@ -1,5 +1,5 @@
 import test_tabs { css, open_tab }
-import ../reading { text_of }
+import ../testing/reading { text_of }
 
 test "the keys reach every caption that a mouse can" with test_tabs {
   set_time_limit(120s)

@@ -1,5 +1,5 @@
 import test_tabs { css, open_tab }
-import ../reading { enter, extent_of, text_of }
+import ../testing/reading { enter, extent_of, text_of }
 
 with test_tabs
 

@@ -1,4 +1,4 @@
-fn march(day: Int) -> Day { day_of(2027, 3, day) }
+import ./trials { march }
 
 fn easter() -> Calendar {
   Calendar {

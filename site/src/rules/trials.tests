@@ -1,6 +1,6 @@
-// Generated plans for the tests.
+// Plans for the tests, both fixed and generated.
 import random
-import ./calendar { Calendar, Closures, PlanDay, Weekday, day_of }
+import ./calendar { Calendar, Closures, Day, PlanDay, Weekday, day_of }
 import ./plan { DayTrucks, Plan, sample }
 import ./tariff { Tariff }
 
@@ -24,10 +24,45 @@ pub fn Trial.plan(self) -> Plan {
   plan
 }
 
-pub fn march(day: Int) -> Int { day_of(2027, 3, day) }
+pub fn march(day: Int) -> Day { day_of(2027, 3, day) }
 
 // The sample, with six trucks on its last free day.
 pub fn six_on_tuesday() -> Plan { sample.with_booking(march(16), 6) }
+
+fn december(days: [Int]) -> List<PlanDay> { days.map(day => PlanDay(day_of(2031, 12, day))) }
+
+// No setting is the sample's, every charge is run up, and each place closes while the other works.
+pub const winter = Plan {
+  due: day_of(2031, 12, 9),
+  delay: 7,
+  boxes: 23,
+  trucks: 5,
+  trip_rate: 97_31,
+  unloading: 3,
+  yard_places: 6,
+  yard_rate: 41_07,
+  demurrage: Tariff {
+    free_days: 3,
+    first_days: 2,
+    first_rate: 88_13,
+    second_days: 5,
+    second_rate: 151_29,
+    last_rate: 310_03,
+  },
+  waiver: 37_19,
+  detention: Tariff {
+    free_days: 2,
+    first_days: 1,
+    first_rate: 33_17,
+    second_days: 3,
+    second_rate: 64_41,
+    last_rate: 119_09,
+  },
+  calendar: Calendar {
+    terminal: Closures { weekdays: [:tuesday], dates: december([11, 19, 25, 26, 31]) },
+    warehouse: Closures { weekdays: [:sunday], dates: december([13, 24, 25, 27, 29]) },
+  },
+}
 
 // A page test can only afford a few plans, and generated ones lean toward zeros. These are spread
 // evenly, with bands that are short enough for a box to reach them all.

@@ -1,8 +1,8 @@
 import test_tabs { BrowserTab, css, open_blank_tab, open_tab }
-import ../figures { open_plan }
-import ../pressing { open_screen }
-import ../reading { enter, plate_totals, text_of, total_of }
 import ../rules/trials { extreme_plan, march, six_on_tuesday }
+import ../testing/opening { open_plan }
+import ../testing/pressing { open_screen }
+import ../testing/reading { enter, plate_totals, text_of, total_of }
 
 with test_tabs
 

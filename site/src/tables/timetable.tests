@@ -1,5 +1,5 @@
 import test_tabs { css, open_tab }
-import ../reading { enter }
+import ../testing/reading { enter }
 
 with test_tabs
 

@@ -1,5 +1,5 @@
 import test_tabs { open_tab }
-import ../reading { extent_of, text_of, total_of }
+import ../testing/reading { extent_of, text_of, total_of }
 
 test "the table prices each number of trucks, and a row can be tried" with test_tabs {
   tab = open_tab("/")

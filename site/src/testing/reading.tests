@@ -33,3 +33,22 @@ pub fn dollars_at(tab: BrowserTab, selector: Str, attribute: Str, top: F64) -> T
 pub fn plate_totals(tab: BrowserTab) -> List<Text> {
   tab.texts(css("#ribbons .total .sum, #mounting .reading, #delays .reading"))
 }
+
+// The cents that each of `count` shapes stands for, going by the top label of its plate's axis.
+pub fn heights(
+  tab: BrowserTab,
+  plate: Str,
+  attribute: Str,
+  count: Int,
+  shape: fn(Int) -> Text,
+) -> List<Int> {
+  label = tab.texts(css("{plate} .tick")).last() else panic("the axis has no labels")
+  digits = label[1..].replace(",", "").replace("k", "000").replace("m", "000000")
+  top = digits.to_float() else panic("the label isn't a sum")
+  List.filled_by(count, i => {
+    selector = "{plate} {shape(i)}"
+    if tab.count(css(selector)) == 0 { return 0 }
+    cents = (182.0 - number_of(tab, selector, attribute)) / 160.0 * top * 100.0
+    cents.round().to_int() else panic("the height isn't finite")
+  })
+}
