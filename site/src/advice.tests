@@ -1,9 +1,10 @@
 import test_tabs { css, open_tab, wait }
 import ./rules/plan { Plan, sample }
 import ./rules/trials { march, six_on_tuesday }
-import ./testing/opening { open_plan }
-import ./testing/pressing { open_screen }
-import ./testing/reading { enter, parts_of, plate_totals, text_of, total_of }
+import ./testing/opening { open_plan, open_screen }
+import ./testing/pressing { enter }
+import ./testing/reading { parts_of, plate_totals, text_of, total_of }
+import ./testing/stored { stored_text }
 
 with test_tabs
 
@@ -106,10 +107,10 @@ test "a search books every row, says what it saved, and has nothing to add the s
   tab.click("Find a cheaper booking")
   expect plate_totals(tab) == List.filled(3, "$3,925.00") and tab.count(css("#order .own")) == 8
   expect tab.has_text(css(".toasts"), "The search saved $1,150.00.")
-  found = tab.stored(:local, "plan")
+  found = stored_text(tab, :latest)
   tab.click("Find a cheaper booking")
   expect tab.is_visible("The search found nothing cheaper, so nothing has changed.")
-  expect found is not none and tab.stored(:local, "plan") == found
+  expect found is not none and stored_text(tab, :latest) == found
   tab.click("Undo")
   expect total_of(tab) == "$5,075.00" and tab.is_disabled("Back to the sample")
 }

@@ -1,7 +1,9 @@
 import json
 import random
 import test_tabs { css, open_blank_tab, open_tab }
-import ./testing/reading { enter, plate_totals, total_of }
+import ./testing/pressing { enter }
+import ./testing/reading { plate_totals, total_of }
+import ./testing/stored { store_text }
 
 with test_tabs
 
@@ -79,32 +81,45 @@ test "a saved plan that's damaged or impossible gives way to the sample" {
     saved.replace(`"bookings":[]`, `"bookings":[[20893,9]]`),
   )
   tab = open_blank_tab()
-  tab.store(:local, "plan", damaged)
-  tab.store(:tab, "tab-plan", damaged)
+  store_text(tab, :latest, damaged)
+  store_text(tab, :own, damaged)
   tab.visit("/")
   expect total_of(tab) == "$5,075.00"
-  tab.store(:local, "plan", saved)
+  store_text(tab, :latest, saved)
   expect total_of(open_tab("/")) == "$3,585.00"
 }
 
+// The sample, as the page saved it before there were bookings or waivers.
+const old_sample = `{"due":20885,"delay":4,"boxes":14,"trucks":2,"trip_rate":11000,"unloading":2,`
+  + `"yard_places":8,"yard_rate":2250,"demurrage":{"free_days":5,"first_days":3,`
+  + `"first_rate":12000,"second_days":4,"second_rate":19250,"last_rate":27500},`
+  + `"detention":{"free_days":4,"first_days":3,"first_rate":7500,"second_days":4,`
+  + `"second_rate":12500,"last_rate":18000},"calendar":{"terminal":{"weekdays":["sunday"],`
+  + `"dates":[20903]},"warehouse":{"weekdays":["saturday","sunday"],"dates":[20903,20906]}}}`
+
 test "a plan and a pin that were saved before there were bookings still open" {
-  old_sample = `{"due":20885,"delay":4,"boxes":14,"trucks":2,"trip_rate":11000,"unloading":2,`
-    + `"yard_places":8,"yard_rate":2250,"demurrage":{"free_days":5,"first_days":3,`
-    + `"first_rate":12000,"second_days":4,"second_rate":19250,"last_rate":27500},`
-    + `"detention":{"free_days":4,"first_days":3,"first_rate":7500,"second_days":4,`
-    + `"second_rate":12500,"last_rate":18000},"calendar":{"terminal":{"weekdays":["sunday"],`
-    + `"dates":[20903]},"warehouse":{"weekdays":["saturday","sunday"],"dates":[20903,20906]}}}`
   expect json.decode<Plan>(old_sample) == sample
 
   // These aren't the sample, which is what the page would show if it couldn't read them.
   tab = open_blank_tab()
-  tab.store(:local, "plan", old_sample.replace(`"delay":4`, `"delay":0`))
-  tab.store(:local, "pinned", old_sample.replace(`"trucks":2`, `"trucks":3`))
+  store_text(tab, :latest, old_sample.replace(`"delay":4`, `"delay":0`))
+  store_text(tab, :pin, old_sample.replace(`"trucks":2`, `"trucks":3`))
   tab.visit("/")
   expect total_of(tab) == "$3,585.00" and tab.has_text(css("#comparison"), "Pinned at $4,210.00.")
-  tab.store(:tab, "tab-plan", old_sample)
+  store_text(tab, :own, old_sample)
   tab.reload()
   expect total_of(tab) == "$5,075.00" and tab.is_disabled("Clear all dates")
+}
+
+test "a plan and a pin that were saved before there were waivers open with nothing waived" {
+  saved = old_sample.replace(`"trucks":2,`, `"trucks":2,"bookings":[[20893,6]],`)
+  tab = open_blank_tab()
+  store_text(tab, :latest, saved)
+  store_text(tab, :pin, saved)
+  tab.visit("/")
+  expect total_of(tab) == "$3,925.00" and tab.value("Share waived") == "0.00"
+  expect tab.has_text(css("#comparison"), "Pinned at $3,925.00.")
+    and tab.is_disabled("Swap the two")
 }
 
 test "the page works when nothing can be saved" {

@@ -3,9 +3,9 @@ import ./rules/model { Ledger, at_every_delay, sum_of }
 import ./rules/plan { Plan, sample }
 import ./rules/trials { random_plan, six_on_tuesday, winter }
 import ./testing/expecting { dollars, expect_figures }
-import ./testing/opening { open_plan }
-import ./testing/pressing { open_screen }
-import ./testing/reading { dollars_at, enter, extent_of, heights, plate_totals, text_of, total_of }
+import ./testing/opening { open_plan, open_screen }
+import ./testing/pressing { enter, plot }
+import ./testing/reading { axis_of, extent_of, plate_totals, text_of, total_of }
 
 with test_tabs
 
@@ -28,9 +28,11 @@ test "the pinned plan is drawn on all three plates, whose axes make room for it"
   enter(tab, "Trucks", "3")
   expect extent_of(tab, "[data-box='14'] .pinned-inside", 14) == "0.0 to 12.5"
   expect extent_of(tab, "[data-box='14'] .pinned-outside", 14) == "12.5 to 14.0"
-  expect dollars_at(tab, "#mounting [data-pinned='5']", "y1", 10_000.0) == "1840.00"
-  expect dollars_at(tab, "#mounting [data-pinned='13']", "y1", 10_000.0) == "9245.00"
-  expect dollars_at(tab, "#delays [data-pinned='17']", "y1", 10_000.0) == "9675.00"
+  (mounting, delays) = (axis_of(tab, "#mounting"), axis_of(tab, "#delays"))
+  expect mounting.top == 10_000_00 and delays.top == 10_000_00
+  expect mounting.cents_at("[data-pinned='5']", "y1") == 1840_00
+  expect mounting.cents_at("[data-pinned='13']", "y1") == 9245_00
+  expect delays.cents_at("[data-pinned='17']", "y1") == 9675_00
   expect tab.count(css(".drawing .pinned-casing")) == tab.count(css(".drawing .pinned-line"))
   expect tab.count(css(".pinned-line ~ .pinned-casing")) == 0
 }
@@ -79,7 +81,7 @@ fn expect_pinned(tab: BrowserTab, pinned: Plan) {
 
 fn pinned_line(tab: BrowserTab, plate: Str) -> List<Int> {
   steps = tab.count(css("{plate} [data-pinned]"))
-  heights(tab, plate, "y1", steps, step => "[data-pinned='{step}']")
+  axis_of(tab, plate).cents_by_column("y1", steps, step => "[data-pinned='{step}']")
 }
 
 test "a pinned plan takes nothing from the plan in hand, even when every setting changes" {
@@ -136,7 +138,7 @@ test "the pin stays as it was while two tabs take turns to change their plans" {
   first.click("Pin this plan")
   second.click("Use 3 trucks")
   first.click("Warehouse closed on Saturdays")
-  second.press_in("Days of delay", "end")
+  second.press_in(plot, "end")
   first.click("8 trucks")
   enter(second, "A truck’s round trip", "1")
   expect_pinned(first, sample)

@@ -1,5 +1,4 @@
 // Whatever a press changes, no other control comes to be where the button was.
-import json
 import random
 import test_tabs { BoundingBox, BrowserTab, css, wait }
 import ./rules/bill { Bill }
@@ -8,8 +7,9 @@ import ./rules/order { order_for }
 import ./rules/plan { BookedDay, Plan, Trucks, sample }
 import ./rules/search { search }
 import ./rules/trials { random_waived_plan }
-import ./testing/pressing { Screen, open_screen }
-import ./testing/reading { enter }
+import ./testing/opening { open_screen }
+import ./testing/pressing { Screen, enter }
+import ./testing/stored { pin_of, plan_of, store_plan }
 import ./words { date, full_date }
 
 with test_tabs
@@ -21,12 +21,12 @@ fn open_any(width: Int, edit rng: random.Rng) -> Screen {
   screen = open_screen(min(width + rng.below(30), 1920), 600 + rng.below(900))
   plan = random_waived_plan(rng.below(1000))
   pinned = [none, some(plan), some(random_waived_plan(rng.below(1000)))][rng.below(3)]
-  screen.tab.store(:tab, "tab-plan", json.encode(plan))
-  screen.tab.store(:local, "pinned", json.encode(pinned))
+  store_plan(screen.tab, :own, plan)
+  store_plan(screen.tab, :pin, pinned)
 
   // The notice of another tab's plan is there until the first change.
   if rng.below(2) == 0 {
-    screen.tab.store(:local, "plan", json.encode(Plan { ..plan, due: 11_000 }))
+    store_plan(screen.tab, :latest, Plan { ..plan, due: 11_000 })
   }
 
   screen.tab.reload()
@@ -77,10 +77,6 @@ fn expect_a_safe_press(screen: Screen, button: Str, edit rng: random.Rng) {
   expect_no_other_control(screen, button, press_anywhere(screen, button, edit rng))
 }
 
-fn plan_of(tab: BrowserTab) -> Plan { json.decode<Plan>(tab.stored(:tab, "tab-plan") else "") }
-
-fn pin_of(tab: BrowserTab) -> Plan? { json.decode<Plan?>(tab.stored(:local, "pinned") else "null") }
-
 test "closing or reopening a date puts no other control in the button's place" {
   set_time_limit(120s)
   width = widths[each(0..widths.size)]
@@ -116,7 +112,7 @@ test "no button above the plates puts another control in its place" {
   tab = screen.tab
   for button in [take_advice, "Find a cheaper booking", "Swap the two", pin, take_advice, "Unpin"] {
     // The notice of another tab's plan comes just below these buttons.
-    if button == "Unpin" { tab.store(:local, "plan", json.encode(sample)) }
+    if button == "Unpin" { store_plan(tab, :latest, sample) }
     if tab.is_visible(button) { expect_a_safe_press(screen, button, edit rng) }
   }
 
@@ -184,7 +180,7 @@ test "an order's + and − stay in place, and a press on any corner is for their
 
   // With no dates, the first press adds the most to the page.
   var plan = plan_of(tab).flat(Trucks(2 + rng.below(6)))
-  tab.store(:tab, "tab-plan", json.encode(plan))
+  store_plan(tab, :own, plan)
   tab.reload()
   rows = order_for(Bill(plan).schedule)
   day = BookedDay(rows[rng.below(rows.size)].day)

@@ -1,23 +1,13 @@
 // A scroll, a pinch or an entry that's turned down is no change, and so loses nothing.
-import json
 import random
 import test_tabs { BrowserTab, css, open_tab }
 import ./rules/plan { Plan, sample }
-import ./testing/pressing { open_screen }
-import ./testing/reading { enter, total_of }
+import ./testing/opening { open_screen }
+import ./testing/pressing { enter, pinch, plot, x_of }
+import ./testing/reading { total_of }
+import ./testing/stored { Slot, store_plan, stored_text }
 
 with test_tabs
-
-const plot = "Days of delay"
-
-fn pinch(tab: BrowserTab) {
-  tab.finger_down(plot, 130.0, 100.0)
-  tab.finger_down(plot, 170.0, 100.0, finger: 2)
-  tab.finger_move(plot, 174.0, 100.0, finger: 2)
-  tab.finger_move(plot, 260.0, 100.0, finger: 2)
-  tab.finger_up(finger: 2)
-  tab.finger_up()
-}
 
 fn scroll_with_a_slip(tab: BrowserTab) {
   tab.finger_down(plot, 150.0, 150.0)
@@ -39,14 +29,14 @@ test "a pinch or a scroll on Plate III leaves Undo, and a tap on another day end
   enter(tab, "Trucks on Mon 15 Mar", "5")
   enter(tab, "Trucks on Wed 17 Mar", "1")
   tab.tap("Clear all dates")
-  pinch(tab)
+  pinch(tab, [4.0, 90.0])
   scroll_with_a_slip(tab)
   expect tab.value("Days the ship is late") == "4" and total_of(tab) == "$5,075.00"
   expect tab.is_visible("Undo")
   tab.tap("Undo")
   expect total_of(tab) == "$4,370.00"
   tab.tap("Clear all dates")
-  tab.finger_down(plot, tab.bounding_box(plot).width * 17.5 / 29.0, 100.0)
+  tab.finger_down(plot, x_of(tab, 17), 100.0)
   tab.finger_up()
   expect total_of(tab) == "$9,675.00" and not tab.is_visible("Undo")
 }
@@ -56,7 +46,7 @@ test "a pinch or a scroll on Plate III leaves the plan that another tab saved" {
   (first, second) = (open_screen(390, 844).tab, open_tab("/"))
   enter(second, "A truck’s round trip", "333")
   second.close()
-  pinch(first)
+  pinch(first, [4.0, 90.0])
   scroll_with_a_slip(first)
   expect first.is_visible("Use that plan instead")
   third = open_tab("/")
@@ -82,15 +72,17 @@ fn open_with_much_to_lose() -> BrowserTab {
   tab = open_screen(390, 844).tab
   tab.tap("Pin this plan")
   tab.tap("Find a cheaper booking")
-  tab.store(:local, "plan", json.encode(Plan { ..sample, trip_rate: 333_00 }))
+  store_plan(tab, :latest, Plan { ..sample, trip_rate: 333_00 })
   expect tab.is_visible("Undo") and tab.is_visible("Use that plan instead")
   tab
 }
 
 fn what_she_has(tab: BrowserTab) -> (Text, Bool, List<Text?>) {
-  saved = [tab.stored(:local, "plan"), tab.stored(:local, "pinned"), tab.stored(:tab, "tab-plan")]
-  (total_of(tab), tab.is_visible("Undo"), saved.list())
+  (total_of(tab), tab.is_visible("Undo"), Slot.all.map(slot => stored_text(tab, slot)))
 }
+
+// What becomes of a finger that's put down on Plate III.
+type Gesture = scroll | interrupted | drag_and_return | pinch_on_the_plate | pinch_from_beside
 
 test "no gesture loses anything, unless it's one finger that's lifted on another day" {
   set_time_limit(120s)
@@ -98,26 +90,24 @@ test "no gesture loses anything, unless it's one finger that's lifted on another
   tab = open_with_much_to_lose()
   before = what_she_has(tab)
   width = tab.bounding_box(plot).width
-  own_day = width * 4.5 / 29.0
-  for ending in [0, 1, 2, 3, 4, 0, 1, 2, 3, 4] {
+  own_day = x_of(tab, 4)
+  for gesture in Gesture.all[..] + Gesture.all {
     x = 20.0 + rng.float() * (width - 40.0)
     slip = [-30.0, -2.0, 0.0, 2.0, 9.0, 30.0][rng.below(6)]
     tab.finger_down(plot, x, 100.0)
-    match ending {
-      // It scrolls. A longer slip than this would make it a drag.
-      0 => {
+    match gesture {
+      // A longer slip than this would make it a drag.
+      :scroll => {
         tab.finger_move(plot, x + slip.clamp(-9.0, 9.0), 100.0)
         tab.finger_move(plot, x, 20.0)
       }
-      // It's interrupted.
-      1 => tab.finger_move(plot, x + slip, 100.0)
-      // It's dragged away, and back to the day in hand.
-      2 => {
+      :interrupted => tab.finger_move(plot, x + slip, 100.0)
+      :drag_and_return => {
         for to in [0.0, width - 1.0, own_day] { tab.finger_move(plot, to, 100.0) }
       }
-      // A second finger joins it, on the plate or beside it, and the browser may or may not zoom.
-      else => {
-        other = if ending == 3 { plot } else { css("#delays .caption") }
+      // The second finger may or may not move, and so zoom the browser.
+      :pinch_on_the_plate | :pinch_from_beside => {
+        other = if gesture == :pinch_on_the_plate { plot } else { css("#delays .caption") }
         tab.finger_move(plot, x + slip, 100.0)
         tab.finger_down(other, 150.0, 10.0, finger: 2)
         tab.finger_move(other, 150.0 + F64(rng.below(2)) * 90.0, 10.0, finger: 2)
@@ -125,8 +115,8 @@ test "no gesture loses anything, unless it's one finger that's lifted on another
       }
     }
 
-    if ending == 1 { tab.cancel_touch() } else { tab.finger_up() }
-    expect (ending, slip, what_she_has(tab)) == (ending, slip, before)
+    if gesture == :interrupted { tab.cancel_touch() } else { tab.finger_up() }
+    expect (gesture, slip, what_she_has(tab)) == (gesture, slip, before)
   }
 }
 

@@ -1,8 +1,9 @@
 // A waiver, from its field to every figure on the page.
-import test_tabs { BrowserTab, css, open_blank_tab, open_tab }
+import test_tabs { BrowserTab, css, open_tab }
 import ./rules/plan { Plan, sample }
 import ./testing/opening { open_plan }
-import ./testing/reading { enter, heights, parts_of, plate_totals, text_of, total_of }
+import ./testing/pressing { enter }
+import ./testing/reading { axis_of, parts_of, plate_totals, text_of, total_of }
 
 with test_tabs
 
@@ -45,7 +46,8 @@ test "the advice, Table I and Plate III go by what she pays" {
   expect text_of(tab, "#advice")
     == "Book 2 trucks. With the ship 4 days late, no other number up to 8 costs less. "
       + "Of 1 to 8 trucks, it’s cheapest on 21 of 29 arrival days."
-  points = heights(tab, "#delays", "cy", 29, delay => "[data-delay='{delay}'] .point")
+  points =
+    axis_of(tab, "#delays").cents_by_column("cy", 29, delay => "[data-delay='{delay}'] .point")
   expect points[0] == 2855_00 and points[17] == 6629_00
   expect tab.is_visible("Steepest jump: +$1,023.00, from 9 to 10 days late")
 }
@@ -110,20 +112,4 @@ test "the credit note doesn't move a button that's pressed with the share still 
   tab.pointer_down()
   tab.pointer_up()
   expect text_of(tab, "#comparison strong") == "Pinned at $4,743.50."
-}
-
-test "a plan and a pin that were saved before there were waivers open with nothing waived" {
-  saved = `{"due":20885,"delay":4,"boxes":14,"trucks":2,"bookings":[[20893,6]],"trip_rate":11000,`
-    + `"unloading":2,"yard_places":8,"yard_rate":2250,"demurrage":{"free_days":5,"first_days":3,`
-    + `"first_rate":12000,"second_days":4,"second_rate":19250,"last_rate":27500},`
-    + `"detention":{"free_days":4,"first_days":3,"first_rate":7500,"second_days":4,`
-    + `"second_rate":12500,"last_rate":18000},"calendar":{"terminal":{"weekdays":["sunday"],`
-    + `"dates":[20903]},"warehouse":{"weekdays":["saturday","sunday"],"dates":[20903,20906]}}}`
-  tab = open_blank_tab()
-  tab.store(:local, "plan", saved)
-  tab.store(:local, "pinned", saved)
-  tab.visit("/")
-  expect total_of(tab) == "$3,925.00" and tab.value("Share waived") == "0.00"
-  expect tab.has_text(css("#comparison"), "Pinned at $3,925.00.")
-    and tab.is_disabled("Swap the two")
 }

@@ -1,8 +1,8 @@
 import test_tabs { css, open_tab }
 import ../rules/plan { sample }
-import ../testing/opening { open_plan }
-import ../testing/pressing { open_screen }
-import ../testing/reading { enter, text_of, total_of }
+import ../testing/opening { open_plan, open_screen }
+import ../testing/pressing { enter }
+import ../testing/reading { text_of, total_of }
 
 with test_tabs
 

@@ -1,6 +1,7 @@
 import random
 import test_tabs { open_tab }
-import ../testing/reading { enter, parts_of, text_of, total_of }
+import ../testing/pressing { enter }
+import ../testing/reading { parts_of, text_of, total_of }
 
 with test_tabs
 

@@ -1,13 +1,9 @@
-import test_tabs { BrowserTab, css, open_blank_tab, open_tab }
-import ../testing/reading { dollars_at, enter, number_of, plate_totals, text_of }
+import test_tabs { css, open_tab }
+import ../testing/opening { open_screen }
+import ../testing/pressing { enter, pinch, plot, x_of }
+import ../testing/reading { axis_of, number_of, plate_totals, text_of }
 
 with test_tabs
-
-const plot = "Days of delay"
-
-fn x_of(tab: BrowserTab, delay: Int) -> F64 {
-  tab.bounding_box(plot).width * (F64(delay) + 0.5) / 29.0
-}
 
 test "at every delay, the point is at the total, and all three plates agree" {
   set_time_limit(120s)
@@ -18,7 +14,9 @@ test "at every delay, the point is at the total, and all three plates agree" {
   tab = open_tab("/")
   tab.press_in(plot, "home")
   for delay, dollars in expected {
-    expect dollars_at(tab, "[data-delay='{delay}'] .point", "cy", 10_000.0) == "{dollars}.00"
+    axis = axis_of(tab, "#delays")
+    expect axis.top == 10_000_00
+    expect axis.cents_at("[data-delay='{delay}'] .point", "cy") == dollars * 100
     expect plate_totals(tab) == List.filled(3, "${dollars.with_commas()}.00")
     tab.press("right")
   }
@@ -54,15 +52,8 @@ test "a drag redraws the other plates, and stops when the button is let go" {
   expect tab.value("Days the ship is late") == "17"
 }
 
-fn open_touch_screen() -> BrowserTab {
-  tab = open_blank_tab()
-  tab.add_touch_screen()
-  tab.visit("/")
-  tab
-}
-
 test "a finger picks a day by a tap or a slide, but not by scrolling past" {
-  tab = open_touch_screen()
+  tab = open_screen(1280, 800, is_touch: true).tab
   tab.finger_down(plot, x_of(tab, 20), 100.0)
   tab.cancel_touch()
   expect tab.value("Days the ship is late") == "4"
@@ -76,19 +67,15 @@ test "a finger picks a day by a tap or a slide, but not by scrolling past" {
 }
 
 test "a pinch to look closer leaves the ship's delay alone" {
-  tab = open_touch_screen()
-  tab.finger_down(plot, 120.0, 100.0)
-  tab.finger_down(plot, 160.0, 100.0, finger: 2)
-  tab.finger_move(plot, 260.0, 100.0, finger: 2)
-  tab.finger_up(finger: 2)
-  tab.finger_up()
+  tab = open_screen(1280, 800, is_touch: true).tab
+  pinch(tab, [100.0])
   expect tab.value("Days the ship is late") == "4"
 }
 
 test "a touch that the browser takes over picks nothing, whichever way it first went" {
   set_time_limit(120s)
   plate = each(plot, "Day of the bill")
-  tab = open_touch_screen()
+  tab = open_screen(1280, 800, is_touch: true).tab
   for (x, y) in [(4.0, 1.0), (-4.0, -1.0), (60.0, 0.0), (-60.0, 5.0), (1.0, 4.0), (0.0, 0.0)] {
     tab.press_in(plate, "left")
     before = (plate_totals(tab), text_of(tab, ".caption"))

@@ -1,5 +1,6 @@
 import test_tabs { css, open_tab }
-import ../testing/reading { dollars_at, enter, extent_of, number_of, text_of }
+import ../testing/pressing { enter }
+import ../testing/reading { axis_of, extent_of, number_of, text_of }
 
 with test_tabs
 
@@ -7,8 +8,9 @@ test "each day's column is as high as the bill so far" {
   tab = open_tab("/")
   expect text_of(tab, "#mounting .tick")
     == "$0 | $1,000 | $2,000 | $3,000 | $4,000 | $5,000 | $6,000"
+  axis = axis_of(tab, "#mounting")
   for day, dollars in [220, 220, 220, 440, 660, 1840, 2780, 3480, 3865, 4250, 4855, 5075] {
-    expect dollars_at(tab, "[data-day='{day}'] rect:last-of-type", "y", 6000.0) == "{dollars}.00"
+    expect axis.cents_at("[data-day='{day}'] rect:last-of-type", "y") == dollars * 100
     expect extent_of(tab, "[data-day='{day}'] .haulage", 12) == "{day}.0 to {day + 1}.0"
   }
 
@@ -18,10 +20,12 @@ test "each day's column is as high as the bill so far" {
 test "a column stacks the four charges" {
   tab = open_tab("/")
   enter(tab, "Trucks", "3")
-  expect dollars_at(tab, "[data-day='11'] .haulage", "y", 5000.0) == "2200.00"
-  expect dollars_at(tab, "[data-day='11'] .storage", "y", 5000.0) == "2695.00"
-  expect dollars_at(tab, "[data-day='11'] .detention", "y", 5000.0) == "3370.00"
-  expect dollars_at(tab, "[data-day='11'] .demurrage", "y", 5000.0) == "4210.00"
+  axis = axis_of(tab, "#mounting")
+  expect axis.top == 5000_00
+  expect axis.cents_at("[data-day='11'] .haulage", "y") == 2200_00
+  expect axis.cents_at("[data-day='11'] .storage", "y") == 2695_00
+  expect axis.cents_at("[data-day='11'] .detention", "y") == 3370_00
+  expect axis.cents_at("[data-day='11'] .demurrage", "y") == 4210_00
 
   // Each layer ends where the one below it begins.
   for (upper, lower) in [

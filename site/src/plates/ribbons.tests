@@ -1,5 +1,6 @@
 import test_tabs { css, open_tab }
-import ../testing/reading { enter, extent_of, text_of }
+import ../testing/pressing { enter }
+import ../testing/reading { extent_of, text_of }
 
 with test_tabs
 

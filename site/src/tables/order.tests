@@ -1,8 +1,8 @@
-import test_tabs { BrowserTab, css, open_blank_tab, open_tab }
+import test_tabs { BrowserTab, css, open_tab }
 import ../rules/trials { extreme_plan, march, six_on_tuesday }
-import ../testing/opening { open_plan }
-import ../testing/pressing { open_screen }
-import ../testing/reading { enter, plate_totals, text_of, total_of }
+import ../testing/opening { open_plan, open_screen }
+import ../testing/pressing { enter }
+import ../testing/reading { plate_totals, text_of, total_of }
 
 with test_tabs
 
@@ -144,10 +144,7 @@ test "a row can be booked even after the last year in which a ship can be due" {
 
 test "the total is in sight from every row of a long order, on a phone and on a desk" {
   set_time_limit(120s)
-  tab = open_blank_tab()
-  tab.add_touch_screen()
-  tab.resize(each(360, 1280), 640)
-  tab.visit("/")
+  tab = open_screen(each(360, 1280), 640, is_touch: true).tab
   enter(tab, "Containers", "40")
   days = days_of(tab)
   for day in [days[0], days[20], days[10], days[9], days[1]] {

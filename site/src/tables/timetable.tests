@@ -1,5 +1,5 @@
 import test_tabs { css, open_tab }
-import ../testing/reading { enter }
+import ../testing/pressing { enter }
 
 with test_tabs
 

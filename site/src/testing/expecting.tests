@@ -5,7 +5,7 @@ import time
 import ../rules/model { Ledger, at_every_delay, can_drive, sum_of, trucks_booked }
 import ../rules/plan { Plan }
 import ../rules/tariff { Tariff }
-import ./reading { extent_of, heights, number_of, plate_totals, text_of }
+import ./reading { axis_of, extent_of, number_of, plate_totals, text_of }
 
 pub fn dollars(cents: Int) -> Text {
   "${(cents / 100).with_commas()}.{cents / 10 % 10}{cents % 10}"
@@ -102,7 +102,8 @@ fn written(stay: [Spell]) -> Text {
 
 fn expect_mounting_bill(tab: BrowserTab, ledger: Ledger) {
   days = tab.count(css("#mounting [data-day]"))
-  expect heights(tab, "#mounting", "y", days, day => "[data-day='{day}'] rect:last-of-type")
+  expect axis_of(tab, "#mounting")
+      .cents_by_column("y", days, day => "[data-day='{day}'] rect:last-of-type")
     == ledger.entries.map(entry => sum_of(entry.owed))
 
   var before = 0
@@ -119,7 +120,7 @@ fn expect_mounting_bill(tab: BrowserTab, ledger: Ledger) {
 
 fn expect_delays(tab: BrowserTab, plan: Plan) {
   ledgers = at_every_delay(plan)
-  expect heights(tab, "#delays", "cy", 29, delay => "[data-delay='{delay}'] .point")
+  expect axis_of(tab, "#delays").cents_by_column("cy", 29, delay => "[data-delay='{delay}'] .point")
     == ledgers.map(ledger => ledger.total())
   for delay, ledger in ledgers {
     share = number_of(tab, "[data-delay='{delay}'] .lost", "height") / 13.0

@@ -1,16 +1,31 @@
-// Ways for the page tests to press a place on the screen, whatever has come to be there.
-import test_tabs { BrowserTab, css, open_blank_tab, wait }
+// Ways for the page tests to type, press and touch.
+import test_tabs { BrowserTab, css, wait }
 
-// A window that's under 800 pixels wide is a touch screen.
-pub data Screen { tab: BrowserTab, is_touch: Bool }
-
-pub fn open_screen(width: Int, height: Int) -> Screen {
-  screen = Screen { tab: open_blank_tab(), is_touch: width < 800 }
-  if screen.is_touch { screen.tab.add_touch_screen() }
-  screen.tab.resize(width, height)
-  screen.tab.visit("/")
-  screen
+pub fn enter(tab: BrowserTab, field: Str, text: Str) {
+  tab.type(css("input[aria-label=\"{field}\"]"), text)
+  tab.press("enter")
 }
+
+// Plate III's drawing.
+pub const plot = "Days of delay"
+
+// How far across that drawing the middle of a delay's column is.
+pub fn x_of(tab: BrowserTab, delay: Int) -> F64 {
+  tab.bounding_box(plot).width * (F64(delay) + 0.5) / 29.0
+}
+
+// Puts two fingers on Plate III, and moves the second away to each of these distances in turn.
+pub fn pinch(tab: BrowserTab, spreads: [F64]) {
+  tab.finger_down(plot, 130.0, 100.0)
+  tab.finger_down(plot, 170.0, 100.0, finger: 2)
+  for spread in spreads { tab.finger_move(plot, 170.0 + spread, 100.0, finger: 2) }
+  tab.finger_up(finger: 2)
+  tab.finger_up()
+}
+
+// A tab that's pressed with a finger or a mouse, at a place and not on a control, so that the press
+// lands on whatever has come to be there.
+pub data Screen { tab: BrowserTab, is_touch: Bool }
 
 pub fn Screen.press_at(self, target: Str, x: F64, y: F64) {
   if @is_touch {

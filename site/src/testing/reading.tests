@@ -20,35 +20,33 @@ pub fn total_of(tab: BrowserTab) -> Text { text_of(tab, "#reckoning .total .figu
 
 pub fn parts_of(tab: BrowserTab) -> Text { text_of(tab, "#reckoning .part .figure") }
 
-pub fn enter(tab: BrowserTab, field: Str, text: Str) {
-  tab.type(css("input[aria-label=\"{field}\"]"), text)
-  tab.press("enter")
-}
-
-// The dollars that a height on a plate stands for, where the top of its axis is `top` dollars.
-pub fn dollars_at(tab: BrowserTab, selector: Str, attribute: Str, top: F64) -> Text {
-  ((182.0 - number_of(tab, selector, attribute)) / 160.0 * top).to_fixed(2)
-}
-
 pub fn plate_totals(tab: BrowserTab) -> List<Text> {
   tab.texts(css("#ribbons .total .sum, #mounting .reading, #delays .reading"))
 }
 
-// The cents that each of `count` shapes stands for, going by the top label of its plate's axis.
-pub fn heights(
-  tab: BrowserTab,
-  plate: Str,
-  attribute: Str,
-  count: Int,
-  shape: fn(Int) -> Text,
-) -> List<Int> {
+// On Plates II and III, the money axis starts this far down the drawing, and rises by this much.
+const axis_foot = 182.0
+const axis_height = 160.0
+
+// A plate's money axis, with the cents that its top label says.
+pub data Axis { tab: BrowserTab, plate: Text, top: Int }
+
+pub fn axis_of(tab: BrowserTab, plate: Str) -> Axis {
   label = tab.texts(css("{plate} .tick")).last() else panic("the axis has no labels")
   digits = label[1..].replace(",", "").replace("k", "000").replace("m", "000000")
-  top = digits.to_float() else panic("the label isn't a sum")
-  List.filled_by(count, i => {
-    selector = "{plate} {shape(i)}"
-    if tab.count(css(selector)) == 0 { return 0 }
-    cents = (182.0 - number_of(tab, selector, attribute)) / 160.0 * top * 100.0
-    cents.round().to_int() else panic("the height isn't finite")
+  Axis { tab, plate, top: 100 * (digits.to_int() else panic("the label isn't a sum")) }
+}
+
+// The cents that one of a shape's heights stands for.
+pub fn Axis.cents_at(self, shape: Str, attribute: Str) -> Int {
+  rise = axis_foot - number_of(@tab, "{@plate} {shape}", attribute)
+  (rise / axis_height * F64(@top)).round().to_int() else panic("the height isn't finite")
+}
+
+// The same for each of `count` columns. One with nothing owed has no shape.
+pub fn Axis.cents_by_column(self, attribute: Str, count: Int, shape: fn(Int) -> Text) -> List<Int> {
+  List.filled_by(count, column => {
+    if @tab.count(css("{@plate} {shape(column)}")) == 0 { return 0 }
+    @cents_at(shape(column), attribute)
   })
 }
