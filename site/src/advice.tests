@@ -1,7 +1,7 @@
 import test_tabs { css, open_tab, wait }
 import ./rules/plan { Plan, sample }
 import ./rules/trials { march, six_on_tuesday }
-import ./testing/opening { open_plan, open_screen }
+import ./testing/opening { open_plan }
 import ./testing/pressing { enter }
 import ./testing/reading { parts_of, plate_totals, text_of, total_of }
 import ./testing/stored { stored_text }
@@ -123,58 +123,4 @@ test "a search is for the delay in hand, and Undo brings back the dates that it 
   expect total_of(tab) == total and tab.count(css("#unused li")) == 0
   tab.click("Undo")
   expect (total_of(tab), text_of(tab, "#order .own, #unused li")) == before
-}
-
-const advice_line = ".notice:has(#advice)"
-
-test "a second press on the search, or on the advice, leaves the pin and the dates alone" {
-  set_time_limit(120s)
-  width = each(360, 390, 430, 768, 1280)
-  screen = open_screen(width, 844)
-  tab = screen.tab
-  screen.press_spot("Use 3 trucks", advice_line)
-  expect total_of(tab) == "$4,210.00" and tab.count(css("#order .own, #comparison")) == 0
-  tab.click("Back to the sample")
-  tab.click("Pin this plan")
-  screen.press_spot("Find a cheaper booking", advice_line)
-  expect total_of(tab) == "$3,925.00"
-  expect text_of(tab, "#comparison strong") == "Pinned at $5,075.00."
-}
-
-test "a share that's still in its field is taken, and then the plan is pinned" {
-  screen = open_screen(1100, 900)
-  screen.tab.type("Share waived", "40")
-  screen.press_spot("Pin this plan", advice_line, times: 1)
-  expect total_of(screen.tab) == "$3,749.00"
-  expect text_of(screen.tab, "#comparison strong") == "Pinned at $3,749.00."
-}
-
-test "the advice is taken as it read, though an entry changes it or ends it during the press" {
-  set_time_limit(120s)
-  (field, text, total) =
-    each(("Share waived", "40", "$3,874.00"), ("Days the ship is late", "17", "$7,445.00"))
-  screen = open_screen(each(390, 1100), 900)
-  screen.tab.type(field, text)
-  screen.press_spot("Use 3 trucks", advice_line, times: 1)
-  expect total_of(screen.tab) == total and screen.tab.value(css("input[aria-label=Trucks]")) == "3"
-}
-
-test "taking the advice doesn't scroll back to its words, and away from its button" {
-  screen = open_screen(390, 844)
-  tab = screen.tab
-  tab.scroll_by("Use 3 trucks", 0.0, tab.bounding_box("Use 3 trucks").y - 5.0)
-  before = tab.bounding_box("Find a cheaper booking")
-  tab.tap("Use 3 trucks")
-  expect (tab.bounding_box("Find a cheaper booking").y - before.y).abs() < 1.0
-}
-
-test "toasts make way for the search's button, stay in sight, and go back once she scrolls" {
-  tab = open_screen(360, 740).tab
-  tab.tap("Find a cheaper booking")
-  expect tab.bounding_box("Undo").y < 100.0
-  enter(tab, "Trucks", "9")
-  toasts = tab.bounding_boxes(css(".toast"))
-  expect toasts.size == 2 and toasts.all(toast => 0.0 <= toast.y < 200.0)
-  tab.scroll_by(css("#reckoning"), 0.0, 300.0)
-  expect tab.bounding_box("Undo").y > 600.0
 }

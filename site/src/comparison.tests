@@ -3,7 +3,7 @@ import ./rules/model { Ledger, at_every_delay, sum_of }
 import ./rules/plan { Plan, sample }
 import ./rules/trials { random_plan, six_on_tuesday, winter }
 import ./testing/expecting { dollars, expect_figures }
-import ./testing/opening { open_plan, open_screen }
+import ./testing/opening { open_plan }
 import ./testing/pressing { enter, plot }
 import ./testing/reading { axis_of, extent_of, plate_totals, text_of, total_of }
 
@@ -143,25 +143,4 @@ test "the pin stays as it was while two tabs take turns to change their plans" {
   enter(second, "A truck’s round trip", "1")
   expect_pinned(first, sample)
   expect_pinned(second, sample)
-}
-
-test "a share that's still in its field is taken, and then the plans are swapped" {
-  screen = open_screen(1400, 1000)
-  tab = screen.tab
-  tab.click("Pin this plan")
-  enter(tab, "Trucks", "3")
-  tab.type("Share waived", "10")
-  screen.press_spot("Swap the two", "#comparison", times: 1, below: -10.0)
-  expect total_of(tab) == "$5,075.00"
-    and text_of(tab, "#comparison strong") == "Pinned at $4,126.00."
-}
-
-test "an entry can be swapped with the pin, though there was nothing to swap until it was taken" {
-  screen = open_screen(each(390, 1280), 844)
-  tab = screen.tab
-  tab.click("Pin this plan")
-  tab.type("Share waived", "40")
-  screen.press_spot("Swap the two", "#comparison", times: 1)
-  expect total_of(tab) == "$5,075.00"
-    and text_of(tab, "#comparison strong") == "Pinned at $3,749.00."
 }

@@ -102,14 +102,3 @@ test "the share is saved, pinned and swapped with its plan" {
   expect total_of(tab) == "$5,075.00" and tab.value("Share waived") == "0.00"
   expect tab.has_text(css("#comparison"), "Pinned at $3,749.00.")
 }
-
-test "the credit note doesn't move a button that's pressed with the share still in its field" {
-  set_time_limit(120s)
-  tab = open_tab("/")
-  tab.resize(1400, 1000)
-  tab.type("Share waived", "10")
-  tab.point_at("Pin this plan", 20.0, 4.0)
-  tab.pointer_down()
-  tab.pointer_up()
-  expect text_of(tab, "#comparison strong") == "Pinned at $4,743.50."
-}

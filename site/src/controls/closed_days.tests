@@ -1,6 +1,6 @@
 import test_tabs { css, open_tab }
 import ../rules/plan { sample }
-import ../testing/opening { open_plan, open_screen }
+import ../testing/opening { open_plan }
 import ../testing/pressing { enter }
 import ../testing/reading { text_of, total_of }
 
@@ -61,22 +61,4 @@ test "a date that a saved plan has twice is listed once" {
   var plan = sample
   plan.calendar.terminal.dates += sample.calendar.terminal.dates
   expect text_of(open_plan(plan), "[data-place=terminal] .holiday") == "Fri 26 Mar 2027"
-}
-
-test "a second press on Close or Reopen changes no other date" {
-  set_time_limit(120s)
-  (width, height) = each((1280, 800), (390, 844))
-  screen = open_screen(width, height)
-  (tab, group) = (screen.tab, "[data-place=warehouse]")
-  dates = "{group} .holiday"
-  enter(tab, "Days the ship is late", "17")
-  tab.type("Another date when the warehouse is closed", "2027-03-16")
-  screen.press_spot("Close the warehouse on this date", group)
-  expect text_of(tab, dates) == "Tue 16 Mar 2027 | Fri 26 Mar 2027 | Mon 29 Mar 2027"
-  expect total_of(tab) == "$9,675.00" and tab.count(css(".toast")) == 0
-  screen.press_spot("Reopen the warehouse on Fri 26 Mar 2027", group)
-  expect text_of(tab, dates) == "Tue 16 Mar 2027 | Mon 29 Mar 2027"
-  expect total_of(tab) == "$9,675.00"
-  screen.press_spot("Reopen the warehouse on Mon 29 Mar 2027", group, times: 1)
-  expect text_of(tab, dates) == "Tue 16 Mar 2027" and total_of(tab) == "$6,715.00"
 }

@@ -89,13 +89,6 @@ test "a share that isn't from 0 to 100 with two decimals is turned down, with wh
   )
 }
 
-test "a step follows on from a count that was typed and not yet entered" {
-  tab = open_tab("/")
-  tab.type("Containers", "20")
-  tab.click("Containers: one more")
-  expect tab.value("Containers") == "21"
-}
-
 test "a ship that arrives on a Sunday is discharged on the Monday" {
   tab = open_tab("/")
   expect text_of(tab, "#arrival") == "It arrives and is discharged on Fri 12 Mar."

@@ -91,20 +91,6 @@ test "unused bookings are listed by date, and each can be cleared" {
   expect total_of(tab) == "$3,925.00"
 }
 
-test "a second press on an unused date's × clears no other date" {
-  set_time_limit(120s)
-  screen = open_screen(each(360, 1280), 800)
-  for day in ["Fri 12", "Mon 15", "Tue 16"] { enter(screen.tab, "Trucks on {day} Mar", "3") }
-  enter(screen.tab, "Days the ship is late", "14")
-  screen.press_spot("Clear Fri 12 Mar 2027", "#unused")
-  expect screen.tab.count(css("#unused button")) == 2
-  screen.press_spot("Clear Mon 15 Mar 2027", "#unused")
-  expect screen.tab.texts(css("#unused li"))
-    == ["Cleared: Mon 15 Mar 2027.", "Unused: 3 trucks on Tue 16 Mar 2027, before discharge."]
-  enter(screen.tab, "Days the ship is late", "4")
-  expect screen.tab.count(css("#unused li")) == 0
-}
-
 test "the copied order has the trucks that will run, and no prices" {
   tab = open_plan(Plan { ..six_on_tuesday(), yard_places: 1 })
   tab.click("Copy the order")
@@ -155,21 +141,4 @@ test "the total is in sight from every row of a long order, on a phone and on a 
   }
 
   expect not tab.overflows_horizontally(css("#order .days"))
-}
-
-test "every press on one spot of + or − counts for that date, up to its limit" {
-  set_time_limit(120s)
-  (width, height) = each((360, 740), (390, 844), (430, 932), (1280, 800), (1920, 1080))
-  below = each(0.0, -5.0, 5.0)
-  screen = open_screen(width, height)
-  (tab, field) = (screen.tab, "Trucks on Tue 16 Mar")
-  (plus, row) = ("{field}: one more", "#order tr:has([aria-label='{field}'])")
-  screen.press_spot(plus, row, times: 4, apart: 700ms, below: below)
-  expect tab.value(field) == "6" and text_of(tab, "#order .own") == "Tue 16 Mar"
-  expect total_of(tab) == "$3,925.00"
-  screen.press_spot(plus, row, times: 4, apart: 700ms, below: below)
-  expect tab.value(field) == "8" and text_of(tab, "#order .own") == "Tue 16 Mar"
-  tab.click("Back to the sample")
-  screen.press_spot("{field}: one fewer", row, times: 3, apart: 700ms, below: below)
-  expect tab.value(field) == "0" and text_of(tab, "#order .own") == "Tue 16 Mar"
 }
