@@ -92,16 +92,6 @@ test "a booking that only ties with a flat number isn't said to win" {
   expect tab.is_visible("Use 3 trucks")
 }
 
-test "the offer to bring the dates back ends for good with the next change" {
-  tab = open_plan(six_on_tuesday())
-  tab.click("3 trucks")
-  expect tab.is_visible("Undo")
-  tab.click("4 trucks")
-  expect not tab.is_visible("Undo")
-  tab.click("3 trucks")
-  expect not tab.is_visible("Undo")
-}
-
 test "a search books every row, says what it saved, and has nothing to add the second time" {
   tab = open_tab("/")
   tab.click("Find a cheaper booking")

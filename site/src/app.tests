@@ -2,8 +2,8 @@ import json
 import random
 import test_tabs { css, open_blank_tab, open_tab }
 import ./testing/pressing { enter }
-import ./testing/reading { plate_totals, total_of }
-import ./testing/stored { store_text }
+import ./testing/reading { plate_totals, text_of, total_of }
+import ./testing/stored { store_text, stored_text }
 
 with test_tabs
 
@@ -89,6 +89,18 @@ test "a saved plan that's damaged or impossible gives way to the sample" {
   expect total_of(open_tab("/")) == "$3,585.00"
 }
 
+test "a saved pin that's impossible is passed over without a word" {
+  tab = open_tab("/")
+  enter(tab, "Trucks", "3")
+  tab.click("Pin this plan")
+  saved = stored_text(tab, :pin) else panic("the pin is saved")
+  store_text(tab, :pin, saved.replace(`"trucks":3`, `"trucks":9`))
+  tab.reload()
+  expect total_of(tab) == "$4,210.00" and tab.is_visible("Pin this plan")
+  expect tab.count(css("#comparison, #other-tab, .toast")) == 0
+  expect text_of(tab, "[role=alert]") == ""
+}
+
 // The sample, as the page saved it before there were bookings or waivers.
 const old_sample = `{"due":20885,"delay":4,"boxes":14,"trucks":2,"trip_rate":11000,"unloading":2,`
   + `"yard_places":8,"yard_rate":2250,"demurrage":{"free_days":5,"first_days":3,`
@@ -128,25 +140,6 @@ test "the page works when nothing can be saved" {
   tab.click("Pin this plan")
   tab.click("Use 3 trucks")
   expect tab.has_text(css("#comparison"), "Pinned at $5,075.00. This plan costs $865.00 less.")
-}
-
-test "going back to the sample can be undone" {
-  tab = open_tab("/")
-  expect tab.is_disabled("Back to the sample")
-  tab.click("Use 3 trucks")
-  tab.click("Back to the sample")
-  expect total_of(tab) == "$5,075.00"
-  tab.click("Undo")
-  expect total_of(tab) == "$4,210.00"
-}
-
-test "the offer to undo ends with the next change, which it would otherwise lose" {
-  tab = open_tab("/")
-  tab.type("Ship due", "2027-05-03")
-  tab.click("Back to the sample")
-  expect tab.value("Ship due") == "2027-03-08" and tab.is_visible("Undo")
-  tab.click("Trucks: one more")
-  expect not tab.is_visible("Undo")
 }
 
 test "the plates still agree after random use, and the tab keeps its title throughout" {

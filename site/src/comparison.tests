@@ -50,6 +50,17 @@ test "plans with different numbers of boxes can be swapped, and nothing is lost"
   expect total_of(tab) == "$440.00"
 }
 
+test "a change that costs nothing is still named, and can be swapped" {
+  tab = open_tab("/")
+  tab.click("Pin this plan")
+  enter(tab, "Places in the yard", "0")
+  expect text_of(tab, "#comparison p")
+    == "Pinned at $5,075.00. This plan costs the same. Yard places 8 → 0."
+  tab.click("Swap the two")
+  expect tab.value("Places in the yard") == "8"
+  expect text_of(tab, "#comparison p").ends_with("Yard places 0 → 8.")
+}
+
 test "a second pin replaces the first, and unpinning clears the plates" {
   tab = open_tab("/")
   tab.click("Pin this plan")

@@ -59,6 +59,15 @@ test "an entry that isn't a rate changes nothing, and doesn't stay in the field"
   expect tab.value("A truck’s round trip") == "110.00" and total_of(tab) == "$5,075.00"
 }
 
+test "a rate can be as high as $9,999.99, and a higher one is turned down with the reason" {
+  tab = open_tab("/")
+  enter(tab, "A truck’s round trip", "10000")
+  expect tab.is_visible("A rate must be from $0.00 to $9,999.99.")
+  expect tab.value("A truck’s round trip") == "110.00"
+  enter(tab, "A truck’s round trip", "9999.99")
+  expect total_of(tab) == "$163,314.84"
+}
+
 test "a rate that can't be read is answered with what to type, until that's done" {
   tab = open_tab("/")
   field = each("A truck’s round trip", "Detention, first band: daily rate")

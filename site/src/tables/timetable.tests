@@ -17,3 +17,12 @@ test "the largest batch is listed in full" {
   enter(tab, "Containers", "40")
   expect tab.count(css("#timetable tbody tr:not([aria-hidden])")) == 40
 }
+
+test "a second press on a heading puts the dearest boxes first" {
+  tab = open_tab("/")
+  tab.click("4 trucks")
+  for _ in 0..2 { tab.click(css("#timetable th button", text: "Box’s total")) }
+  cells = tab.texts(css("#timetable tbody tr:not([aria-hidden]) > :is(:first-child, :last-child)"))
+  expect cells[..4] == ["13", "$457.50", "14", "$457.50"]
+  expect cells[24..] == ["1", "$0.00", "2", "$0.00"]
+}
