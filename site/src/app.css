@@ -21,12 +21,6 @@
 
 main { display: flex; flex-direction: column; gap: 0.7rem; padding: 0.8rem 1.1rem 3rem; }
 
-/* There's room for either of its labels. */
-#pin { min-width: 10.5em; }
-
-/* Its button keeps to the left, since it moves up to the line of "Unpin" when that's pressed. */
-#other-tab p { flex-basis: 100%; }
-
 .plates { display: grid; grid-template-columns: minmax(0, 1fr); gap: 0.7rem; }
 
 @media (min-width: 76rem) {
