@@ -1,7 +1,7 @@
 import widgets/toasts
 import ./advice { Advice }
 import ./comparison { Comparison }
-import ./controls/controls { Particulars, Suppositions }
+import ./controls/controls { Arrival, Particulars, Shipment, StartOver, Suppositions }
 import ./masthead { Masthead }
 import ./notes { Notes }
 import ./pin { PinButton }
@@ -12,30 +12,28 @@ import ./plates/ribbons { Ribbons }
 import ./plates/scale { Columns, Timeline }
 import ./reckoning { Reckoning, RunningTotal }
 import ./rules/bill { Bill }
-import ./rules/calendar { PlanDay }
 import ./rules/fleets { by_trucks, in_use, on_time, terms_of }
-import ./rules/plan { Delay, Plan, Trucks }
+import ./rules/plan { Plan, Trucks, sample }
 import ./rules/search { cost, search }
 import ./saving { OtherTab, opening_plan, save }
 import ./steady { SteadyButtons }
 import ./tables/order { Order }
 import ./tables/timetable { Timetable }
 import ./tables/trucks { TruckTable }
+import ./tried { Tried }
 import ./words { money, truck_count }
 
+// Every change is made to `plan`, which is what's saved, pinned, searched from and undone. Every
+// figure is drawn from `shown`, which is the same but for a delay or a date that's being tried.
 var plan = opening_plan()
+var tried = Tried {}
+live shown = @tried.laid_over(@plan)
 
 task save_plan {
   restart on @plan
 
   save(@plan)
 }
-
-// A drag and a date that's being typed pass through values that she may not keep. Those are shown,
-// but stay out of the plan, since any change to that is saved and ends Undo.
-var tried_delay: Delay? = none
-var tried_due: PlanDay? = none
-live shown = Plan { ..@plan, delay: @tried_delay else @plan.delay, due: @tried_due else @plan.due }
 
 live bill = Bill(@shown)
 
@@ -101,10 +99,14 @@ view Page() {
     <Inks/>
     <div class="margin">
       <Masthead boxes={@plan.boxes}/>
-      <Suppositions plan={edit @plan} shown={@shown}/>
+      <Suppositions plan={edit @plan} shown_delay={@shown.delay}/>
       <div class="particulars">
         <RunningTotal bill={@bill}/>
-        <Particulars plan={edit @plan} shown={@shown} tried_due={edit @tried_due}/>
+        <Shipment plan={edit @plan} on.try_out={@tried.due = value}>
+          <Arrival plan={@shown}/>
+        </Shipment>
+        <Particulars plan={edit @plan}/>
+        <StartOver plan={edit @plan} disabled={@shown == sample}/>
       </div>
     </div>
     <main>
@@ -130,7 +132,7 @@ view Page() {
           plan={@shown}
           outcomes={@outcomes}
           pinned={pin.outcomes}
-          on.try_out={@tried_delay = value}
+          on.try_out={@tried.delay = value}
           on.pick={@plan.delay = value}
         />
       </div>

@@ -1,16 +1,17 @@
 // The controls for a plan, with those that are tried most often first.
 import ../rules/calendar { PlanDay }
-import ../rules/plan { Plan, max_boxes, max_delay, max_trucks, max_unloading, sample }
+import ../rules/plan { Delay, Plan, max_boxes, max_delay, max_trucks, max_unloading, sample }
 import ../words { date }
 import ./closed_days { ClosedDayFields }
 import ./fields { DateField, Group, Line, RateField, ShareField, Stepper }
 import ./tariff_fields { TariffFields }
 
-pub view Suppositions(edit plan: Plan, shown: Plan) {
+// The delay's field follows a drag on Plate III, before that has changed the plan.
+pub view Suppositions(edit plan: Plan, shown_delay: Delay) {
   <Group id="suppositions" title="Suppose">
     <Stepper
       name="Days the ship is late"
-      count={shown.delay}
+      count={shown_delay}
       low={0}
       high={max_delay}
       on.change={@plan.delay = value}
@@ -39,7 +40,7 @@ pub view Suppositions(edit plan: Plan, shown: Plan) {
   </Group>
 }
 
-pub view Particulars(edit plan: Plan, shown: Plan, edit tried_due: PlanDay?) {
+pub view Shipment(edit plan: Plan, on.try_out: PlanDay?, children: view()) {
   <Group title="The shipment">
     <Stepper
       name="Containers"
@@ -49,10 +50,23 @@ pub view Particulars(edit plan: Plan, shown: Plan, edit tried_due: PlanDay?) {
       on.change={@plan.boxes = value}
     />
     <Line label="Ship due">
-      <DateField name="Ship due" day={edit @plan.due} tried={edit @tried_due}/>
+      <DateField name="Ship due" day={edit @plan.due} on.try_out={on.try_out(value)}/>
     </Line>
-    <small id="arrival">{arrival_note(shown)}</small>
+    children()
   </Group>
+}
+
+pub view Arrival(plan: Plan) {
+  <small id="arrival">{arrival_note(plan)}</small>
+}
+
+fn arrival_note(plan: Plan) -> Text {
+  (arrival, discharge) = (plan.arrival(), plan.discharge_day())
+  if arrival == discharge { return "It arrives and is discharged on {date(arrival)}." }
+  "It arrives on {date(arrival)} to a closed terminal, and is discharged on {date(discharge)}."
+}
+
+pub view Particulars(edit plan: Plan) {
   <TariffFields
     title="Demurrage"
     free_label="Free days at the terminal"
@@ -71,24 +85,17 @@ pub view Particulars(edit plan: Plan, shown: Plan, edit tried_due: PlanDay?) {
   </Group>
   <ClosedDayFields place={:warehouse} calendar={edit @plan.calendar}/>
   <ClosedDayFields place={:terminal} calendar={edit @plan.calendar}/>
-  <StartOver plan={edit @plan} shown={shown}/>
 }
 
-view StartOver(edit plan: Plan, shown: Plan) {
+pub view StartOver(edit plan: Plan, disabled: Bool) {
   var replaced: Plan? = none
 
   <div class="row">
-    <button disabled={shown == sample} on.click={@replaced = replace(edit @plan, sample)}>
+    <button disabled={disabled} on.click={@replaced = replace(edit @plan, sample)}>
       "Back to the sample"
     </button>
     if @plan == sample and @replaced is not none {
       <button on.click={@plan = @replaced.take() else sample}>"Undo"</button>
     }
   </div>
-}
-
-fn arrival_note(plan: Plan) -> Text {
-  (arrival, discharge) = (plan.arrival(), plan.discharge_day())
-  if arrival == discharge { return "It arrives and is discharged on {date(arrival)}." }
-  "It arrives on {date(arrival)} to a closed terminal, and is discharged on {date(discharge)}."
 }

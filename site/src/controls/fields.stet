@@ -118,8 +118,9 @@ view Help(name: Str, text: Str) {
 
 // A date passes through other days, and years such as 0002, as it's typed. The real ones are tried
 // at once, but the day only changes if the typing ends on one.
-pub view DateField(name: Str, edit day: PlanDay, edit tried: PlanDay?) {
+pub view DateField(name: Str, edit day: PlanDay, on.try_out: PlanDay?) {
   var typed = some(date_of(@day))
+  var is_trying = false
   live entered = plan_day(@typed)
 
   task follow_the_plan {
@@ -130,15 +131,20 @@ pub view DateField(name: Str, edit day: PlanDay, edit tried: PlanDay?) {
 
   // Leaving the page ends the typing too, and needn't blur the field.
   task settle_on_leaving {
-    run while @tried is not none
+    run while @is_trying
 
     await Window.wait_for(["pagehide", "visibilitychange"])
     settle()
   }
 
+  fn try_out(tried: PlanDay?) {
+    @is_trying = tried is not none
+    on.try_out(tried)
+  }
+
   fn show_the_day() {
     @typed = date_of(@day)
-    @tried = none
+    try_out(none)
   }
 
   fn settle() {
@@ -152,7 +158,7 @@ pub view DateField(name: Str, edit day: PlanDay, edit tried: PlanDay?) {
     aria-label={name}
     max="2099-12-31"
     value={edit @typed}
-    on.input={if @entered is some(entered) { @tried = entered }}
+    on.input={if @entered is not none { try_out(@entered) }}
     on.keydown.enter={settle()}
     on.blur={settle()}
   />
