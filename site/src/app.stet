@@ -10,9 +10,8 @@ import ./plates/inks { Inks }
 import ./plates/mounting { Mounting }
 import ./plates/ribbons { Ribbons }
 import ./plates/scale { Columns, Timeline }
+import ./pricing { pricing }
 import ./reckoning { Reckoning, RunningTotal }
-import ./rules/bill { Bill }
-import ./rules/fleets { by_trucks, in_use, on_time, terms_of }
 import ./rules/plan { Plan, Trucks, sample }
 import ./rules/search { cost, search }
 import ./saving { OtherTab, opening_plan, save }
@@ -28,6 +27,7 @@ import ./words { money, truck_count }
 var plan = opening_plan()
 var tried = Tried {}
 live shown = @tried.laid_over(@plan)
+live priced = pricing(@shown)
 
 task save_plan {
   restart on @plan
@@ -35,18 +35,12 @@ task save_plan {
   save(@plan)
 }
 
-live bill = Bill(@shown)
-
-live terms = terms_of(@shown)
-live fleets = by_trucks(@terms)
-live plan_on_time = on_time(@shown)
-live outcomes = in_use(@fleets, @plan_on_time)
-
 // No proof says that the rules are handed the right plan, so page tests check it after each event.
-tested claim @bill.schedule.plan == @shown and @outcomes[@shown.delay].owed == @bill.owed
+tested claim @priced.bill.schedule.plan == @shown
+  and @priced.outcomes[@shown.delay].owed == @priced.bill.owed
 
 tested claim Plan {
-  ..@terms,
+  ..@priced.plan_for_fleets,
   delay: @shown.delay,
   trucks: @shown.trucks,
   bookings: @shown.bookings,
@@ -54,8 +48,8 @@ tested claim Plan {
 
 // The first two plates are wide enough for whichever plan lasts longer.
 live timeline = Timeline {
-  first_day: @bill.schedule.first_day,
-  columns: Columns { count: max(@bill.running.size, pin.bill?.running.size else 0) },
+  first_day: @priced.bill.schedule.first_day,
+  columns: Columns { count: max(@priced.bill.running.size, pin.bill?.running.size else 0) },
 }
 
 // A change that took the forwarder's dates away, and what she's told about it.
@@ -101,7 +95,7 @@ view Page() {
       <Masthead boxes={@plan.boxes}/>
       <Suppositions plan={edit @plan} shown_delay={@shown.delay}/>
       <div class="particulars">
-        <RunningTotal bill={@bill}/>
+        <RunningTotal bill={@priced.bill}/>
         <Shipment plan={edit @plan} on.try_out={@tried.due = value}>
           <Arrival plan={@shown}/>
         </Shipment>
@@ -110,15 +104,20 @@ view Page() {
       </div>
     </div>
     <main>
-      <Reckoning bill={@bill} pinned={pin.bill}/>
+      <Reckoning bill={@priced.bill} pinned={pin.bill}/>
       <div class="notice">
-        <Advice bill={@bill} fleets={@fleets} on.book={book_flat(value)} on.search={find_cheaper()}>
+        <Advice
+          bill={@priced.bill}
+          fleets={@priced.fleets}
+          on.book={book_flat(value)}
+          on.search={find_cheaper()}
+        >
           <PinButton on.pin={pin.set(@plan)}/>
         </Advice>
       </div>
       if pin.bill is some(other) {
         <Comparison
-          bill={@bill}
+          bill={@priced.bill}
           pinned={other}
           on.swap={@plan = pin.swap_for(@plan)}
           on.unpin={pin.clear()}
@@ -126,20 +125,24 @@ view Page() {
       }
       <OtherTab on.accept={@plan = value}/>
       <div class="plates">
-        <Ribbons bill={@bill} pinned={pin.bill?.schedule.journeys else []} timeline={@timeline}/>
-        <Mounting bill={@bill} pinned={pin.bill} timeline={@timeline}/>
+        <Ribbons
+          bill={@priced.bill}
+          pinned={pin.bill?.schedule.journeys else []}
+          timeline={@timeline}
+        />
+        <Mounting bill={@priced.bill} pinned={pin.bill} timeline={@timeline}/>
         <Delays
           plan={@shown}
-          outcomes={@outcomes}
+          outcomes={@priced.outcomes}
           pinned={pin.outcomes}
           on.try_out={@tried.delay = value}
           on.pick={@plan.delay = value}
         />
       </div>
       <div class="appendix">
-        <Order bill={@bill} plan={edit @plan} on.clear={book_flat(@plan.trucks)}/>
-        <TruckTable plan={@shown} fleets={@fleets} on.book={book_flat(value)}/>
-        <Timetable bill={@bill}/>
+        <Order bill={@priced.bill} plan={edit @plan} on.clear={book_flat(@plan.trucks)}/>
+        <TruckTable plan={@shown} fleets={@priced.fleets} on.book={book_flat(value)}/>
+        <Timetable bill={@priced.bill}/>
         <Notes/>
       </div>
     </main>

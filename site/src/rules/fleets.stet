@@ -26,28 +26,31 @@ pub fn by_trucks(plan: Plan) -> List<Fleet> {
   List.filled_by(max_trucks, i => Fleet { trucks: i + 1, outcomes: by_delay(plan.flat(i + 1)) })
 }
 
-// The fleets cover every delay and every number of trucks, so they depend only on the rest of a
-// plan. The page works them out from that, and trying another delay or truck needs no new sums.
-pub fn terms_of(plan: Plan) -> Plan { on_time(plan).flat(1) }
+// The plan with its ship on time, one truck and no dates. The fleets cover every delay and every
+// number of trucks, so they're the same for this as for the plan itself.
+pub fn without_delay_or_trucks(plan: Plan) -> Plan { without_delay(plan).flat(1) }
 
-pub fn on_time(plan: Plan) -> Plan { Plan { ..plan, delay: 0 } }
+pub fn without_delay(plan: Plan) -> Plan { Plan { ..plan, delay: 0 } }
 
-// The plan's own outcomes. Unless it has bookings, a fleet has them already.
-pub fn in_use(fleets: [Fleet], plan: Plan) -> List<Outcome> {
+// The plan's outcome at each delay, with its own trucks and dates. Unless it has bookings, a fleet
+// has them already.
+pub fn own_outcomes(fleets: [Fleet], plan: Plan) -> List<Outcome> {
   if plan.bookings.is_empty() { fleets[plan.trucks - 1].outcomes } else { by_delay(plan) }
 }
 
 pub proof fn the_terms_give_the_same_fleets(plan: Plan, trucks: Trucks) {
-  claim if by_trucks(terms_of(plan)) returns fleets {
+  claim if by_trucks(without_delay_or_trucks(plan)) returns fleets {
     if by_delay(plan.flat(trucks)) returns outcomes { fleets[trucks - 1].outcomes == outcomes }
   }
 }
 
-// Plates I and II show the bill, and Plate III shows the outcomes in use.
+// Plates I and II show the bill, and Plate III shows the plan's own outcomes.
 pub proof fn the_fleets_agree_with_the_bill(plan: Plan) {
   claim if Bill(plan) returns bill {
-    if by_trucks(terms_of(plan)) returns fleets {
-      if in_use(fleets, on_time(plan)) returns outcomes { outcomes[plan.delay].owed == bill.owed }
+    if by_trucks(without_delay_or_trucks(plan)) returns fleets {
+      if own_outcomes(fleets, without_delay(plan)) returns outcomes {
+        outcomes[plan.delay].owed == bill.owed
+      }
     }
   }
 
@@ -71,7 +74,7 @@ pub fn cheapest(fleets: [Fleet], delay: Delay) -> read Fleet {
 // The total that the advice compares for a number of trucks is the bill for booking them.
 pub proof fn the_advice_compares_bills(plan: Plan, trucks: Trucks) {
   claim if Bill(plan.flat(trucks)).total() returns billed {
-    if by_trucks(terms_of(plan)) returns fleets {
+    if by_trucks(without_delay_or_trucks(plan)) returns fleets {
       if fleets[trucks - 1].total(plan.delay) returns compared { compared == billed }
     }
   }
