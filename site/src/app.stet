@@ -11,16 +11,15 @@ import ./plates/mounting { Mounting }
 import ./plates/ribbons { Ribbons }
 import ./plates/scale { Columns, Timeline }
 import ./pricing { pricing }
+import ./rebooking { rebooking }
 import ./reckoning { Reckoning, RunningTotal }
-import ./rules/plan { Plan, Trucks, sample }
-import ./rules/search { cost, search }
+import ./rules/plan { Plan, sample }
 import ./saving { OtherTab, opening_plan, save }
 import ./steady { SteadyButtons }
 import ./tables/order { Order }
 import ./tables/timetable { Timetable }
 import ./tables/trucks { TruckTable }
 import ./tried { Tried }
-import ./words { money, truck_count }
 
 // Every change is made to `plan`, which is what's saved, pinned, searched from and undone. Every
 // figure is drawn from `shown`, which is the same but for a delay or a date that's being tried.
@@ -28,6 +27,7 @@ var plan = opening_plan()
 var tried = Tried {}
 live shown = @tried.laid_over(@plan)
 live priced = pricing(@shown)
+live rebook = rebooking(@plan, on.change: @plan = value)
 
 task save_plan {
   restart on @plan
@@ -52,42 +52,6 @@ live timeline = Timeline {
   columns: Columns { count: max(@priced.bill.running.size, pin.bill?.running.size else 0) },
 }
 
-// A change that took the forwarder's dates away, and what she's told about it.
-data Rebooking { before: Plan, news: Text }
-
-var rebooking: Rebooking? = none
-
-fn rebook(after: Plan, news: Str) {
-  @rebooking = Rebooking { before: @plan, news }
-  @plan = after
-}
-
-// The offer ends with the next change, which Undo would otherwise lose.
-task offer_undo {
-  restart on @plan
-
-  change = @rebooking.take() else return
-  if await toasts.show_with_button(change.news, "Undo", duration: 0s) { @plan = change.before }
-}
-
-fn book_flat(trucks: Trucks) {
-  if @plan.bookings.is_empty() {
-    @plan.trucks = trucks
-  } else {
-    rebook(@plan.flat(trucks), "Your dates are cleared, and every day has {truck_count(trucks)}.")
-  }
-}
-
-fn find_cheaper() {
-  found = search(@plan)
-  saving = cost(@plan) - cost(found)
-  if saving == 0 {
-    toasts.show("The search found nothing cheaper, so nothing has changed.")
-  } else {
-    rebook(found, "The search saved {money(saving)}.")
-  }
-}
-
 view Page() {
   <div class="almanac light">
     <Inks/>
@@ -109,8 +73,8 @@ view Page() {
         <Advice
           bill={@priced.bill}
           fleets={@priced.fleets}
-          on.book={book_flat(value)}
-          on.search={find_cheaper()}
+          on.book={@rebook.book_flat(value)}
+          on.search={@rebook.find_cheaper()}
         >
           <PinButton on.pin={pin.set(@plan)}/>
         </Advice>
@@ -140,8 +104,8 @@ view Page() {
         />
       </div>
       <div class="appendix">
-        <Order bill={@priced.bill} plan={edit @plan} on.clear={book_flat(@plan.trucks)}/>
-        <TruckTable plan={@shown} fleets={@priced.fleets} on.book={book_flat(value)}/>
+        <Order bill={@priced.bill} plan={edit @plan} on.clear={@rebook.book_flat(@plan.trucks)}/>
+        <TruckTable plan={@shown} fleets={@priced.fleets} on.book={@rebook.book_flat(value)}/>
         <Timetable bill={@priced.bill}/>
         <Notes/>
       </div>

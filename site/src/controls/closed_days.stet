@@ -1,25 +1,27 @@
 // The weekdays and the dates on which one place is closed.
 import time
 import widgets/toasts
-import ../rules/calendar { Calendar, Closures, Place, PlanDay, Weekday }
+import ../last_step { last_step, with_kept_line }
+import ../rules/calendar { Closures, Place, PlanDay, Weekday }
+import ../rules/plan { Plan }
 import ../words { full_date }
 import ./fields { Group, date_help, plan_day }
 
-pub view ClosedDayFields(place: Place, edit calendar: Calendar) {
-  live closures = @calendar.closures(place)
+pub view ClosedDayFields(place: Place, edit plan: Plan) {
+  live closures = @plan.calendar.closures(place)
 
   // The date that was reopened last keeps its line, or the next would slide under a second press.
-  var reopened: List<PlanDay> = []
-  live listed = Set.of((@closures.dates + @reopened).sorted())
+  live reopened = last_step<PlanDay>(@plan, :through_every_change)
+  live listed = Set.of(with_kept_line(@closures.dates, @reopened.remembered))
 
   fn reopen(day: PlanDay) {
-    @reopened = [day]
     change_to(@closures.without_date(day))
+    @reopened.remember(day, leaving: @plan)
   }
 
   fn change_to(wanted: Closures) {
-    if @calendar.with_closures(place, wanted) is some(changed) {
-      @calendar = changed
+    if @plan.calendar.with_closures(place, wanted) is some(changed) {
+      @plan.calendar = changed
     } else {
       toasts.show("The trucks need one weekday when both places are open.", kind: :warning)
     }

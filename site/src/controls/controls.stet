@@ -1,4 +1,5 @@
 // The controls for a plan, with those that are tried most often first.
+import ../last_step { last_step }
 import ../rules/calendar { PlanDay }
 import ../rules/plan { Delay, Plan, max_boxes, max_delay, max_trucks, max_unloading, sample }
 import ../words { date }
@@ -83,19 +84,28 @@ pub view Particulars(edit plan: Plan) {
       <RateField name="A truck’s round trip" rate={edit @plan.trip_rate}/>
     </Line>
   </Group>
-  <ClosedDayFields place={:warehouse} calendar={edit @plan.calendar}/>
-  <ClosedDayFields place={:terminal} calendar={edit @plan.calendar}/>
+  <ClosedDayFields place={:warehouse} plan={edit @plan}/>
+  <ClosedDayFields place={:terminal} plan={edit @plan}/>
 }
 
 pub view StartOver(edit plan: Plan, disabled: Bool) {
-  var replaced: Plan? = none
+  // While the plan is the sample, Undo has nothing of hers to lose.
+  live replaced = last_step<Plan>(@plan, :whenever_the_plan_is_as_left)
+
+  fn start_over() {
+    @replaced.remember(@plan, leaving: sample)
+    @plan = sample
+  }
+
+  fn undo(before: Plan) {
+    @replaced.forget()
+    @plan = before
+  }
 
   <div class="row">
-    <button disabled={disabled} on.click={@replaced = replace(edit @plan, sample)}>
-      "Back to the sample"
-    </button>
-    if @plan == sample and @replaced is not none {
-      <button on.click={@plan = @replaced.take() else sample}>"Undo"</button>
+    <button disabled={disabled} on.click={start_over()}>"Back to the sample"</button>
+    if @replaced.remembered is some(before) {
+      <button on.click={undo(before)}>"Undo"</button>
     }
   </div>
 }

@@ -3,6 +3,7 @@ import icons { Icon }
 import extra/data_table { Query, column }
 import widgets/toasts
 import ../controls/fields { Counter }
+import ../last_step { last_step, with_kept_line }
 import ../plates/plate { Plate }
 import ../reckoning { RunningTotal }
 import ../rules/bill { Bill }
@@ -83,24 +84,18 @@ view Clear(day: BookedDay, on.clear) {
 }
 
 view Unused(schedule: Schedule, edit plan: Plan) {
-  // A cleared date keeps its line until the next change, or another would slide under a second
-  // press.
-  var cleared: (BookedDay, Plan)? = none
-  live kept: List<BookedDay> = if @cleared is some((day, after)) and after == @plan {
-    [day]
-  } else {
-    []
-  }
+  // The date that was cleared last keeps its line, or another would slide under a second press.
+  live cleared = last_step<BookedDay>(@plan, :whenever_the_plan_is_as_left)
 
   fn clear(day: BookedDay) {
     @plan = @plan.without_booking(day)
-    @cleared = (day, @plan)
+    @cleared.remember(day, leaving: @plan)
   }
 
   <ul id="unused" aria-label="Unused bookings" tabindex="-1">
-    for day in (unused_dates(schedule) + @kept).sorted() {
+    for day in with_kept_line(unused_dates(schedule), @cleared.remembered) {
       <li tabindex="-1">
-        if @kept.has(day) {
+        if @cleared.remembered == day {
           <em>"Cleared: {full_date(day)}."</em>
         } else {
           <span>
