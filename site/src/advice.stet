@@ -2,6 +2,7 @@
 import ./rules/bill { Bill }
 import ./rules/fleets { Fleet, cheapest, wins }
 import ./rules/plan { max_trucks }
+import ./steady/marks { absorbs_taps }
 import ./words { lateness, money, truck_count }
 
 pub view Advice(bill: Bill, fleets: [Fleet], on.book: Int, on.search, children: view()) {
@@ -60,8 +61,7 @@ view Offer(trucks: Int?, on.accept: Int) {
     on.accept(offered)
   }
 
-  // With a tabindex, the empty room takes a tap that the browser would give to the nearest button.
-  <div class="offer" tabindex="-1">
+  <div class="offer" tabindex={absorbs_taps}>
     if (if @pressed is none { trucks } else { @pressed }) is some(offered) {
       <button
         class="primary"

@@ -1,4 +1,3 @@
-import widgets/toasts
 import ./advice { Advice }
 import ./comparison { Comparison }
 import ./controls/controls { Arrival, Particulars, Shipment, StartOver, Suppositions }
@@ -15,7 +14,9 @@ import ./rebooking { rebooking }
 import ./reckoning { Reckoning, RunningTotal }
 import ./rules/plan { Plan, sample }
 import ./saving { OtherTab, opening_plan, save }
-import ./steady { SteadyButtons }
+import ./steady/buttons { SteadyButtons }
+import ./steady/marks { Pane }
+import ./steady/toast_list { ToastList }
 import ./tables/order { Order }
 import ./tables/timetable { Timetable }
 import ./tables/trucks { TruckTable }
@@ -52,13 +53,14 @@ live timeline = Timeline {
   columns: Columns { count: max(@priced.bill.running.size, pin.bill?.running.size else 0) },
 }
 
+// steady/marks.stet explains the `data-steady` attributes.
 view Page() {
   <div class="almanac light">
     <Inks/>
-    <div class="margin">
-      <Masthead boxes={@plan.boxes}/>
+    <div class="margin" data-steady-pane={Pane.margin}>
+      <Masthead boxes={@plan.boxes} data-steady-first={Pane.margin}/>
       <Suppositions plan={edit @plan} shown_delay={@shown.delay}/>
-      <div class="particulars">
+      <div class="particulars" data-steady-last={Pane.margin}>
         <RunningTotal bill={@priced.bill}/>
         <Shipment plan={edit @plan} on.try_out={@tried.due = value}>
           <Arrival plan={@shown}/>
@@ -68,7 +70,7 @@ view Page() {
       </div>
     </div>
     <main>
-      <Reckoning bill={@priced.bill} pinned={pin.bill}/>
+      <Reckoning bill={@priced.bill} pinned={pin.bill} data-steady-first={Pane.page}/>
       <div class="notice">
         <Advice
           bill={@priced.bill}
@@ -103,14 +105,14 @@ view Page() {
           on.pick={@plan.delay = value}
         />
       </div>
-      <div class="appendix">
+      <div class="appendix" data-steady-last={Pane.page}>
         <Order bill={@priced.bill} plan={edit @plan} on.clear={@rebook.book_flat(@plan.trucks)}/>
         <TruckTable plan={@shown} fleets={@priced.fleets} on.book={@rebook.book_flat(value)}/>
         <Timetable bill={@priced.bill}/>
         <Notes/>
       </div>
     </main>
-    <toasts.ToastList/>
+    <ToastList/>
     <SteadyButtons/>
   </div>
 }

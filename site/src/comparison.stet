@@ -7,7 +7,7 @@ import ./words { money }
 pub view Comparison(bill: Bill, pinned: Bill, on.swap, on.unpin) {
   changes = differences(pinned.schedule.plan, bill.schedule.plan)
 
-  <section id="comparison" class="notice" aria-label="The pinned plan">
+  <section id="comparison" class="notice" data-steady-may-go aria-label="The pinned plan">
     <p>
       <Icon name={icons.pin}/>
       <strong>" Pinned at {money(pinned.total())}. "</strong>

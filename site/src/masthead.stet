@@ -1,7 +1,7 @@
 // The title, under an engraving of a ship that carries the plan's boxes.
 
-pub view Masthead(boxes: Int) {
-  <header>
+pub view Masthead(boxes: Int, ...header) {
+  <header ...>
     <Ship boxes={boxes}/>
     <h1>"When the Free Days End"</h1>
     <p>"A forwarder’s almanac of what containers cost by staying too long, in port or out of it"</p>

@@ -10,8 +10,8 @@ table gloss(charge: Charge) -> Str {
   :haulage   => "the trucks’ round trips"
 }
 
-pub view Reckoning(bill: Bill, pinned: Bill?) {
-  <section id="reckoning" aria-label="The reckoning">
+pub view Reckoning(bill: Bill, pinned: Bill?, ...section) {
+  <section id="reckoning" aria-label="The reckoning" ...>
     <dl>
       <div class="total">
         <dt class="capitals">"This plan costs"</dt>

@@ -17,7 +17,7 @@ pub fn save(plan: Plan) {
 // Offers the plan that another tab has saved, for as long as it differs from this tab's.
 pub view OtherTab(on.accept: Plan) {
   if @own_plan.found is some(ours) and @latest_plan.found is some(theirs) and theirs != ours {
-    <div id="other-tab" class="notice">
+    <div id="other-tab" class="notice" data-steady-may-go>
       <p>"Another tab has saved a different plan. A change here will be saved in its place."</p>
       <button on.click={on.accept(theirs)}>"Use that plan instead"</button>
     </div>

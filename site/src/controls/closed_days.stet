@@ -4,6 +4,7 @@ import widgets/toasts
 import ../last_step { last_step, with_kept_line }
 import ../rules/calendar { Closures, Place, PlanDay, Weekday }
 import ../rules/plan { Plan }
+import ../steady/marks { absorbs_taps }
 import ../words { full_date }
 import ./fields { Group, date_help, plan_day }
 
@@ -40,7 +41,7 @@ pub view ClosedDayFields(place: Place, edit plan: Plan) {
       }
     </div>
     for day in @listed {
-      <div class="line" tabindex="-1">
+      <div class="line" tabindex={absorbs_taps}>
         if @closures.dates.has(day) {
           <span class="holiday">{full_date(day)}</span>
           <span class="leader"></span>

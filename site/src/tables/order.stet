@@ -10,6 +10,7 @@ import ../rules/bill { Bill }
 import ../rules/order { OrderDay, order_for, unused_dates }
 import ../rules/plan { BookedDay, Plan, max_trucks }
 import ../rules/schedule { Schedule }
+import ../steady/marks { absorbs_taps }
 import ../words { date, full_date, truck_count }
 import ./copying { copy_for_haulier }
 
@@ -58,7 +59,7 @@ action copy_order(rows: List<OrderDay>) {
 }
 
 view Booking(row: OrderDay, edit plan: Plan) {
-  <span class="booking" tabindex="-1">
+  <span class="booking" tabindex={absorbs_taps}>
     <Counter
       name="Trucks on {date(row.day)}"
       count={row.booked}
@@ -92,9 +93,9 @@ view Unused(schedule: Schedule, edit plan: Plan) {
     @cleared.remember(day, leaving: @plan)
   }
 
-  <ul id="unused" aria-label="Unused bookings" tabindex="-1">
+  <ul id="unused" aria-label="Unused bookings" tabindex={absorbs_taps}>
     for day in with_kept_line(unused_dates(schedule), @cleared.remembered) {
-      <li tabindex="-1">
+      <li tabindex={absorbs_taps}>
         if @cleared.remembered == day {
           <em>"Cleared: {full_date(day)}."</em>
         } else {
