@@ -4,34 +4,34 @@ import ../rules/calendar { PlanDay }
 import ../rules/plan { Delay, Plan, max_boxes, max_delay, max_trucks, max_unloading, sample }
 import ../words { date }
 import ./closed_days { ClosedDayFields }
-import ./fields { DateField, Group, Line, RateField, ShareField, Stepper }
+import ./fields { DateField, Group, Line, RateField, ShareField, StepperLine }
 import ./tariff_fields { TariffFields }
 
 // The delay's field follows a drag on Plate III, before that has changed the plan.
 pub view Suppositions(edit plan: Plan, shown_delay: Delay) {
   <Group id="suppositions" title="Suppose">
-    <Stepper
+    <StepperLine
       name="Days the ship is late"
       count={shown_delay}
       low={0}
       high={max_delay}
       on.change={@plan.delay = value}
     />
-    <Stepper
+    <StepperLine
       name="Trucks"
       count={@plan.trucks}
       low={1}
       high={max_trucks}
       on.change={@plan.trucks = value}
     />
-    <Stepper
+    <StepperLine
       name="Boxes unloaded a day"
       count={@plan.unloading}
       low={1}
       high={max_unloading}
       on.change={@plan.unloading = value}
     />
-    <Stepper
+    <StepperLine
       name="Places in the yard"
       count={@plan.yard_places}
       low={0}
@@ -43,7 +43,7 @@ pub view Suppositions(edit plan: Plan, shown_delay: Delay) {
 
 pub view Shipment(edit plan: Plan, on.try_out: PlanDay?, children: view()) {
   <Group title="The shipment">
-    <Stepper
+    <StepperLine
       name="Containers"
       count={@plan.boxes}
       low={1}

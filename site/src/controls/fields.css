@@ -21,13 +21,13 @@ fieldset :global(.line) { display: flex; align-items: baseline; gap: 0.3rem; }
 .stepper { display: flex; }
 .stepper button { width: var(--field-height); padding: 0; }
 .stepper input { border-inline: 0; }
-.money { display: flex; align-items: baseline; gap: 0.2rem; }
+.with-unit { display: flex; align-items: baseline; gap: 0.2rem; }
 
 .count { width: 2.2rem; text-align: center; appearance: textfield; }
 .count::-webkit-inner-spin-button { display: none; }
-.rate { width: 4.6rem; text-align: right; }
-.rate-help { flex-basis: 100%; color: var(--demurrage); font-size: 0.84rem; line-height: 1.25; }
-fieldset :global(.line:has(.rate-help)) { flex-wrap: wrap; }
+.decimal { width: 4.6rem; text-align: right; }
+.entry-help { flex-basis: 100%; color: var(--demurrage); font-size: 0.84rem; line-height: 1.25; }
+fieldset :global(.line:has(.entry-help)) { flex-wrap: wrap; }
 
 fieldset :global(.leader) { flex: 1; border-bottom: 1px dotted var(--faded-ink); }
 fieldset :global(small) { color: var(--faded-ink); font-size: 0.84rem; font-style: italic; line-height: 1.25; }

@@ -22,6 +22,7 @@ pub view Line(label: Str, children: view()) {
   <div class="line"><span>{label}</span><span class="leader"></span>children()</div>
 }
 
+// A whole number that can only be typed.
 pub view CountField(name: Str, count: Int, low: Int, high: Int, on.change: Int) {
   <input
     class="count"
@@ -40,14 +41,8 @@ pub view CountField(name: Str, count: Int, low: Int, high: Int, on.change: Int) 
   />
 }
 
+// A CountField between the buttons that lower it and raise it.
 pub view Stepper(name: Str, count: Int, low: Int, high: Int, on.change: Int) {
-  <Line label={name}>
-    <Counter name={name} count={count} low={low} high={high} on.change={on.change(value)}/>
-  </Line>
-}
-
-// A count between the buttons that lower it and raise it.
-pub view Counter(name: Str, count: Int, low: Int, high: Int, on.change: Int) {
   <span class="stepper">
     <button aria-label="{name}: one fewer" disabled={count <= low} on.click={on.change(count - 1)}>
       "−"
@@ -59,6 +54,15 @@ pub view Counter(name: Str, count: Int, low: Int, high: Int, on.change: Int) {
   </span>
 }
 
+// A Stepper on a line of its own, with its name for a label.
+pub view StepperLine(name: Str, count: Int, low: Int, high: Int, on.change: Int) {
+  <Line label={name}>
+    <Stepper name={name} count={count} low={low} high={high} on.change={on.change(value)}/>
+  </Line>
+}
+
+const rate_help = "Type a rate such as 130 or 12.35, with no $ and at most two decimals."
+
 pub view RateField(name: Str, edit rate: Rate) {
   fn enter(dollars: Dollars) {
     if Rate.of(dollars.units) is some(cents) {
@@ -68,17 +72,13 @@ pub view RateField(name: Str, edit rate: Rate) {
     }
   }
 
-  <span class="money">
-    "$"
-    <input
-      class="rate"
-      inputmode="decimal"
-      aria-label={name}
-      value={Dollars.units(@rate)}
-      on.change={enter(value)}
-    />
-  </span>
-  <Help name={name} text="Type a rate such as 130 or 12.35, with no $ and at most two decimals."/>
+  <DecimalField
+    name={name}
+    before="$"
+    help={rate_help}
+    value={Dollars.units(@rate)}
+    on.change={enter(value)}
+  />
 }
 
 const share_help =
@@ -94,24 +94,26 @@ pub view ShareField(name: Str, edit share: Share) {
     }
   }
 
-  <span class="money">
-    <input
-      class="rate"
-      inputmode="decimal"
-      aria-label={name}
-      value={some(Percent.units(@share))}
-      on.change={enter(value)}
-    />
-    "%"
-  </span>
-  <Help name={name} text={share_help}/>
+  <DecimalField
+    name={name}
+    after="%"
+    help={share_help}
+    value={some(Percent.units(@share))}
+    on.change={enter(value)}
+  />
 }
 
-// Stet reads an entry in the person's own language, but doesn't say what it wanted instead.
-view Help(name: Str, text: Str) {
-  <Notices class="rate-help">
+// A number with its unit before it or after it. Stet reads an entry in the person's own language,
+// but doesn't say what it wanted instead, so `help` is shown under one that can't be read.
+view DecimalField(name: Str, help: Str, before: Str = "", after: Str = "", ...input) {
+  <span class="with-unit">
+    {before}
+    <input class="decimal" inputmode="decimal" aria-label={name} .../>
+    {after}
+  </span>
+  <Notices class="entry-help">
     view show(notice) {
-      if notice.kind == :invalid and notice.text.starts_with(name) { {text} }
+      if notice.kind == :invalid and notice.text.starts_with(name) { {help} }
     }
   </Notices>
 }

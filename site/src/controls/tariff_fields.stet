@@ -1,6 +1,6 @@
 // One tariff's free days and bands.
 import ../rules/tariff { BandDays, Rate, Tariff, max_days }
-import ./fields { CountField, Group, Line, RateField, Stepper }
+import ./fields { CountField, Group, Line, RateField, StepperLine }
 
 pub view TariffFields(
   title: Str,
@@ -9,7 +9,7 @@ pub view TariffFields(
   children: view() = view() {},
 ) {
   <Group title={title}>
-    <Stepper
+    <StepperLine
       name={free_label}
       count={@tariff.free_days}
       low={0}

@@ -2,7 +2,7 @@
 import icons { Icon }
 import extra/data_table { Query, column }
 import widgets/toasts
-import ../controls/fields { Counter }
+import ../controls/fields { Stepper }
 import ../last_step { last_step, with_kept_line }
 import ../plates/plate { Plate }
 import ../reckoning { RunningTotal }
@@ -60,7 +60,7 @@ action copy_order(rows: List<OrderDay>) {
 
 view Booking(row: OrderDay, edit plan: Plan) {
   <span class="booking" tabindex={absorbs_taps}>
-    <Counter
+    <Stepper
       name="Trucks on {date(row.day)}"
       count={row.booked}
       low={0}
