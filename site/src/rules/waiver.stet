@@ -1,4 +1,5 @@
-// The carrier's credit note for a share of the demurrage, and each box's part of it.
+// Works out the carrier's credit note for a share of the demurrage, and each box's part of it.
+// waiver_proofs.stet proves what that does to a whole plan.
 import ./owing { is_within_a_cent, nearest_cent }
 import ./tariff { Cents }
 

@@ -1,4 +1,5 @@
-// What a waiver can and can't do to a plan.
+// The proofs of what a waiver can and can't do to a plan. The code that works one out is in
+// waiver.stet.
 import ./bill { Bill }
 import ./charges { Charge }
 import ./idle { idle_trucks_change_nothing }
