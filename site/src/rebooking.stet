@@ -2,8 +2,9 @@
 // toast that offers to undo them.
 import widgets/toasts
 import ./last_step { last_step }
+import ./rules/bill { cost }
 import ./rules/plan { Plan, Trucks }
-import ./rules/search { cost, search }
+import ./rules/search { search }
 import ./words { money, truck_count }
 
 // The plan that had her dates, and what she's told about the change.

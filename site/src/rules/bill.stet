@@ -225,3 +225,15 @@ pub proof fn a_box_pays_every_charge(bill: Bill) {
       == Charge.all.sum(charge => box_runs_up(bill.schedule.plan, box, charge, box.returned))
   }
 }
+
+// A plan's total, without the work of a whole Bill.
+pub fn cost(plan: Plan) -> Cents {
+  claim never panics
+  claim terminates
+
+  owed_for(Schedule(plan)).total()
+}
+
+pub proof fn the_cost_is_the_bills_total(plan: Plan) {
+  claim if Bill(plan).total() returns billed { cost(plan) == billed }
+}

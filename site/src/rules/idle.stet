@@ -3,12 +3,8 @@
 import ./calendar { Day }
 import ./charges { Charge }
 import ./owing { batch_owes, batch_runs_up, trips_needed }
-import ./plan { Plan }
+import ./plan { Plan, differ_only_in_trucks }
 import ./schedule { Journey, Schedule }
-
-pub spec fn differ_only_in_trucks(one: Plan, other: Plan) -> Bool {
-  identical(Plan { ..one, trucks: other.trucks, bookings: other.bookings }, other)
-}
 
 spec fn differ_only_in_trucks_and_waiver(one: Plan, other: Plan) -> Bool {
   differ_only_in_trucks(Plan { ..one, waiver: other.waiver }, other)

@@ -1,9 +1,11 @@
 // What the haulier is asked to do on each day.
 import fields
+import ./bill { cost }
 import ./calendar { Day }
 import ./charges { trip_count }
+import ./idle { idle_trucks_change_nothing }
 import ./owing { batch_owes }
-import ./plan { BookedDay, DayTrucks }
+import ./plan { BookedDay, DayTrucks, Plan }
 import ./schedule { Journey, Schedule }
 
 pub data OrderDay { day: Day, booked: DayTrucks, full_out: Int, empty_back: Int, trips: Int }
@@ -70,6 +72,18 @@ pub fn unused_dates(schedule: Schedule) -> List<BookedDay> {
 
   used = hauling_days(schedule)
   schedule.plan.bookings.keys().filter(day => not used.has(day)).sorted()
+}
+
+// Whatever number a date outside the order is given, the boxes move as they did, at the same cost.
+pub proof fn an_unused_booking_does_nothing(plan: Plan, day: BookedDay, trucks: DayTrucks) {
+  claim if not hauling_days(Schedule(plan)).has(day) {
+    Schedule(plan.with_booking(day, trucks)).journeys == Schedule(plan).journeys
+      and cost(plan.with_booking(day, trucks)) == cost(plan)
+  }
+
+  if not hauling_days(Schedule(plan)).has(day) {
+    idle_trucks_change_nothing(Schedule(plan.with_booking(day, trucks)), Schedule(plan))
+  }
 }
 
 proof fn the_rows_have_every_collection(schedule: Schedule) {

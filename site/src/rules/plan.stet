@@ -41,6 +41,14 @@ pub data Plan {
 
 pub Plan is Json
 
+pub spec fn differ_only_in_bookings(one: Plan, other: Plan) -> Bool {
+  identical(Plan { ..one, bookings: other.bookings }, other)
+}
+
+pub spec fn differ_only_in_trucks(one: Plan, other: Plan) -> Bool {
+  identical(Plan { ..one, trucks: other.trucks, bookings: other.bookings }, other)
+}
+
 pub fn Plan.arrival(self) -> Day { @due + @delay }
 
 // A ship that finds the terminal closed waits for it to open.
@@ -67,7 +75,7 @@ pub fn Plan.with_booking(self, day: BookedDay, trucks: DayTrucks) -> Plan {
     other == day or result.booking_on(other) == @booking_on(other)
   }
 
-  claim identical(Plan { ..result, bookings: @bookings }, self)
+  claim differ_only_in_bookings(result, self)
   claim never panics
 
   // There are too few dates to fill a Map.
@@ -83,7 +91,7 @@ pub fn Plan.without_booking(self, day: BookedDay) -> Plan {
     other == day or result.booking_on(other) == @booking_on(other)
   }
 
-  claim identical(Plan { ..result, bookings: @bookings }, self)
+  claim differ_only_in_bookings(result, self)
 
   var plan = self
   plan.bookings.swap_remove(day)

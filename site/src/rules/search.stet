@@ -1,27 +1,17 @@
 // Looks for a cheaper booking, for the plan's own delay. There may be a cheaper one still.
-import ./bill { Bill, owed_for }
+import ./bill { cost }
 import ./calendar { Day }
-import ./idle { differ_only_in_trucks, idle_trucks_change_nothing }
-import ./order { hauling_days }
-import ./plan { BookedDay, DayTrucks, Plan, Trucks, max_trucks }
+import ./idle { idle_trucks_change_nothing }
+import ./order { an_unused_booking_does_nothing, hauling_days }
+import ./plan {
+  BookedDay, DayTrucks, Plan, Trucks, differ_only_in_bookings, differ_only_in_trucks, max_trucks,
+}
 import ./proposal { propose }
 import ./schedule { Schedule }
-import ./tariff { Cents }
-
-pub fn cost(plan: Plan) -> Cents {
-  claim never panics
-  claim terminates
-
-  owed_for(Schedule(plan)).total()
-}
-
-pub proof fn the_search_compares_bills(plan: Plan) {
-  claim if Bill(plan).total() returns billed { cost(plan) == billed }
-}
 
 // Returns the plan as it is, unless a booking is found that costs less.
 pub fn search(plan: Plan) -> Plan {
-  claim identical(Plan { ..result, bookings: plan.bookings }, plan)
+  claim differ_only_in_bookings(result, plan)
   claim identical(result, plan)
     or (cost(result) < cost(plan) and is_booked_as_run(result, Schedule(result)))
   claim every trucks: Trucks { cost(result) <= cost(plan.flat(trucks)) }
@@ -33,7 +23,7 @@ pub fn search(plan: Plan) -> Plan {
 
   var best = plan
   for trucks in 1..=max_trucks {
-    invariant identical(Plan { ..best, bookings: plan.bookings }, plan)
+    invariant differ_only_in_bookings(best, plan)
     invariant identical(best, plan)
       or (cost(best) < cost(plan) and is_booked_as_run(best, Schedule(best)))
     invariant every fewer in 1..trucks { cost(best) <= cost(plan.flat(fewer)) }
@@ -43,7 +33,7 @@ pub fn search(plan: Plan) -> Plan {
   }
 
   loop {
-    invariant identical(Plan { ..best, bookings: plan.bookings }, plan)
+    invariant differ_only_in_bookings(best, plan)
     invariant identical(best, plan)
       or (cost(best) < cost(plan) and is_booked_as_run(best, Schedule(best)))
     invariant every trucks: Trucks { cost(best) <= cost(plan.flat(trucks)) }
@@ -69,7 +59,7 @@ spec fn is_booked_as_run(plan: Plan, schedule: Schedule) -> Bool {
 // The plan with a booking that costs no more than `start` does, whatever is proposed.
 fn improve(plan: Plan, start: Plan) -> Plan {
   proved require differ_only_in_trucks(start, plan)
-  claim identical(Plan { ..result, bookings: plan.bookings }, plan)
+  claim differ_only_in_bookings(result, plan)
   claim cost(result) <= cost(start)
   claim is_booked_as_run(result, Schedule(result))
 
@@ -81,7 +71,7 @@ fn improve(plan: Plan, start: Plan) -> Plan {
 // The plan with just the trucks that run in `model`.
 fn booked_as_run(plan: Plan, model: Plan) -> Plan {
   proved require differ_only_in_trucks(model, plan)
-  claim identical(Plan { ..result, bookings: plan.bookings }, plan)
+  claim differ_only_in_bookings(result, plan)
   claim cost(result) == cost(model)
   claim is_booked_as_run(result, Schedule(result))
 
@@ -91,7 +81,7 @@ fn booked_as_run(plan: Plan, model: Plan) -> Plan {
 }
 
 fn with_trips_of(plan: Plan, schedule: Schedule) -> Plan {
-  claim identical(Plan { ..result, bookings: plan.bookings }, plan)
+  claim differ_only_in_bookings(result, plan)
   claim is_booked_as_run(result, schedule)
 
   var bookings = Map<BookedDay, DayTrucks>()
@@ -146,16 +136,4 @@ fn cheaper_by_one_date(plan: Plan) -> Plan? {
   }
 
   none
-}
-
-// Whatever number a date outside the order is given, the boxes move as they did, at the same cost.
-pub proof fn an_unused_booking_does_nothing(plan: Plan, day: BookedDay, trucks: DayTrucks) {
-  claim if not hauling_days(Schedule(plan)).has(day) {
-    Schedule(plan.with_booking(day, trucks)).journeys == Schedule(plan).journeys
-      and cost(plan.with_booking(day, trucks)) == cost(plan)
-  }
-
-  if not hauling_days(Schedule(plan)).has(day) {
-    idle_trucks_change_nothing(Schedule(plan.with_booking(day, trucks)), Schedule(plan))
-  }
 }

@@ -1,12 +1,11 @@
 // The proofs of what a waiver can and can't do to a plan. The code that works one out is in
 // waiver.stet.
-import ./bill { Bill }
+import ./bill { Bill, cost }
 import ./charges { Charge }
 import ./idle { idle_trucks_change_nothing }
 import ./owing { batch_runs_up, box_runs_up }
 import ./plan { Plan }
 import ./schedule { Schedule }
-import ./search { cost }
 import ./waiver { Share }
 
 pub proof fn a_waiver_moves_no_box(plan: Plan, waiver: Share) {
