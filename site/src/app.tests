@@ -1,10 +1,27 @@
 import test_tabs { css, open_tab }
 import ./testing/pressing { enter }
-import ./testing/reading { plate_totals, total_of }
+import ./testing/reading { parts_of, plate_totals, text_of, total_of }
 
 with test_tabs
 
 const title = "When the Free Days End"
+
+test "the example in README.md runs as shown" {
+  set_time_limit(120s)
+  tab = open_tab("/")
+  expect total_of(tab) == "$5,075.00" and parts_of(tab).starts_with("$3,315.00 |")
+  expect text_of(tab, "#advice")
+    .starts_with("Book 3 trucks. With the ship 4 days late, that saves $865.00.")
+  tab.click("Pin this plan")
+  tab.click("Use 3 trucks")
+  expect total_of(tab) == "$4,210.00" and parts_of(tab).starts_with("$840.00 | $675.00 |")
+  expect tab.count(css(".ribbon .pinned-inside")) == 14
+  tab.click("Find a cheaper booking")
+  expect total_of(tab) == "$3,925.00" and tab.value("Trucks on Tue 16 Mar") == "6"
+  expect tab.has_text(css("#ribbons .caption"), "The terminal’s free days end on Tue 16 Mar.")
+  tab.click("Copy the order")
+  expect tab.copied()?.lines().first() == "Fri 12 Mar 2027: 2 trucks, 2 full out, 0 empty back"
+}
 
 test "the plates still agree after random use, and the tab keeps its title throughout" {
   set_time_limit(120s)
